@@ -13,7 +13,7 @@ fn Rule.only_mentions_before(self, limit: Int) -> Bool {
   @ways.all(way => way.all(fact => fact < limit)) and @unless.all(fact => fact < limit)
 }
 
-fn Rule.is_met(self, happened: [Bool]) -> Bool {
+pub fn Rule.is_met(self, happened: [Bool]) -> Bool {
   require @only_mentions_before(happened.size)
 
   @ways.any(way => way.all(fact => happened[fact])) and not @unless.any(fact => happened[fact])

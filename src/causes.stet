@@ -1,0 +1,133 @@
+// Which acts really caused an outcome.
+import ./causal { World }
+
+// The outcome needed one act, or it needed one of two, and either would have been enough.
+pub type Cause = alone(Size) | either(Size, Size)
+
+pub fn Cause.acts(self) -> List<Size> {
+  match self {
+    :alone(act) => [act]
+    :either(first, second) => [first, second]
+  }
+}
+
+// Whether a chain leads from `act` to `fact`, in which each link is part of a way that really
+// brought about the next.
+pub spec fn has_path(world: World, act: Size, fact: Int) -> Bool {
+  decreases max(fact, 0)
+
+  if not (0 <= fact < world.real.size and world.real[fact]) { return false }
+  fact == act or any earlier in 0..fact {
+    is_live_link(world, earlier, fact) and has_path(world, act, earlier)
+  }
+}
+
+spec fn is_live_link(world: World, earlier: Int, fact: Int) -> Bool {
+  0 <= fact < world.real.size and any way in world.model.rules[fact].ways {
+    (any part in way { part == earlier }) and every part in way { part < fact and world.real[part] }
+  }
+}
+
+// Reruns the world without the facts in `undone`. Whatever didn't really happen is kept from
+// happening, so that a stand-in who would have done the same harm excuses nobody.
+pub fn without(world: World, undone: [Size]) -> List<Bool> {
+  claim result.size == world.real.size
+  claim every fact in 0..result.size {
+    result[fact]
+      == (world.real[fact] and not undone.has(fact) and world.model.rules[fact].is_met(result))
+  }
+
+  world.model.run(List.filled_by(world.real.size, fact => {
+    if undone.has(fact) or not world.real[fact] { false } else { none }
+  }))
+}
+
+pub fn is_cause(world: World, cause: Cause, outcome: Size) -> Bool {
+  require outcome < world.real.size
+
+  claim if result {
+    every act in cause.acts() { has_path(world, act, outcome) }
+  }
+
+  match cause {
+    :alone(act) => {
+      undone = without(world, [act])
+      proof losses_have_paths(world, world.real, undone, act, outcome + 1)
+      world.real[outcome] and not undone[outcome]
+    }
+    :either(first, second) => {
+      neither = without(world, [first, second])
+      if neither[outcome] { return false }
+
+      only_first = without(world, [second])
+      only_second = without(world, [first])
+      proof losses_have_paths(world, only_first, neither, first, outcome + 1)
+      proof losses_have_paths(world, only_second, neither, second, outcome + 1)
+      only_first[outcome] and only_second[outcome]
+    }
+  }
+}
+
+// `after` is `before` with `act` undone too. Any other fact that's lost had a way that lost a part,
+// and that way was real, so the losses lead back to `act`.
+proof fn losses_have_paths(world: World, before: [Bool], after: [Bool], act: Size, limit: Int) {
+  require before.size == world.real.size, after.size == before.size, 0 <= limit <= before.size
+  require every fact in 0..before.size {
+    if before[fact] or after[fact] { world.real[fact] }
+  }
+
+  require every fact in 0..before.size {
+    if before[fact] and not after[fact] and fact != act {
+      world.model.rules[fact].is_met(before) and not world.model.rules[fact].is_met(after)
+    }
+  }
+
+  claim every fact in 0..limit {
+    if before[fact] and not after[fact] { has_path(world, act, fact) }
+  }
+
+  if limit > 0 { losses_have_paths(world, before, after, act, limit - 1) }
+}
+
+// Returns the causes of one or two acts. A pair is in the order of `acts`.
+pub fn find(world: World, acts: [Size], outcome: Size) -> List<Cause> {
+  require outcome < world.real.size
+
+  claim every cause in result { is_cause(world, cause, outcome) }
+  claim every act in acts {
+    if is_cause(world, :alone(act), outcome) { result.has(:alone(act)) }
+  }
+
+  claim every second in 0..acts.size {
+    every first in 0..second {
+      if is_cause(world, :either(acts[first], acts[second]), outcome) {
+        result.has(:either(acts[first], acts[second]))
+      }
+    }
+  }
+
+  var candidates = List<Cause>()
+  for index, act in acts {
+    invariant every second in 0..index {
+      every first in 0..second { candidates.has(:either(acts[first], acts[second])) }
+    }
+
+    candidates.push(:alone(act))
+    candidates.append(acts[..index].map(earlier => Cause.either(earlier, act)))
+  }
+
+  candidates.filter(cause => is_cause(world, cause, outcome))
+}
+
+// Whether every set of acts whose undoing prevents the outcome includes one of `known`. If not, it
+// has some other cause, such as three acts of which any one would have been enough.
+pub fn are_complete(world: World, acts: [Size], known: [Cause], outcome: Size) -> Bool {
+  require outcome < world.real.size
+
+  // The largest sets that include no known cause spare one act of each. Undoing more never brings
+  // the outcome back, so only those need trying.
+  cause = known.first() else return without(world, acts)[outcome]
+  cause.acts().all(spared => {
+    are_complete(world, acts.filter(act => act != spared), known[1..], outcome)
+  })
+}
