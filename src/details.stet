@@ -225,12 +225,21 @@ pub table Detail | entry: Entry {
       yes: "poured the wine with a very generous hand",
       no: "poured the wine by the measure",
     }
+  window
+    | Entry {
+      time: "7:22",
+      place: :dining_room,
+      percent: 35,
+      kind: :act([:felix, :ines, :ravi], "Eighty people, all wearing scent."),
+      yes: "threw open the big sash window",
+      no: "left the big sash window closed",
+    }
   cat
     | Entry {
       time: "7:25",
       place: :kitchen,
       kind: :mishap,
-      ways: [[:door]],
+      ways: [[:door], [:window]],
       yes: "the neighbour's cat strolled into the kitchen",
       no: "the neighbour's cat stayed outside",
     }
@@ -260,15 +269,6 @@ pub table Detail | entry: Entry {
       ways: [[:cat, :salmon]],
       yes: "the main course left the building in the jaws of a cat",
       no: "the main course escaped theft",
-    }
-  window
-    | Entry {
-      time: "7:45",
-      place: :dining_room,
-      percent: 35,
-      kind: :act([:felix, :ines, :ravi], "Eighty people, all wearing scent."),
-      yes: "threw open the big sash window",
-      no: "left the big sash window closed",
     }
   urn
     | Entry {
@@ -334,6 +334,24 @@ pub table Detail | entry: Entry {
       yes: "steam gathered under the dining room ceiling",
       no: "the dining room ceiling stayed clear of steam",
     }
+  bulb
+    | Entry {
+      time: "8:35",
+      place: :lobby,
+      percent: 40,
+      kind: :circumstance,
+      yes: "the only bulb in the lobby blew",
+      no: "the bulb in the lobby burned on",
+    }
+  curtain
+    | Entry {
+      time: "8:38",
+      place: :lobby,
+      percent: 30,
+      kind: :act([:ines, :felix], "It gives the room a sense of occasion."),
+      yes: "drew the velvet curtain across the lobby",
+      no: "left the velvet curtain tied back",
+    }
   brandy
     | Entry {
       time: "8:40",
@@ -348,8 +366,8 @@ pub table Detail | entry: Entry {
       time: "8:45",
       place: :dining_room,
       kind: :mishap,
-      ways: [[:chair], [:tape, :steam]],
-      yes: "the paper garlands were drooping low over the diners",
+      ways: [[:chair, :rain], [:tape, :steam]],
+      yes: "the paper garlands, limp with damp, drooped low over the diners",
       no: "the paper garlands hung safely overhead",
     }
   rum
@@ -371,6 +389,15 @@ pub table Detail | entry: Entry {
       yes: "left a spare bottle of kirsch on the dessert trolley",
       no: "locked the spare kirsch in the bar",
     }
+  crater
+    | Entry {
+      time: "8:58",
+      place: :kitchen,
+      percent: 40,
+      kind: :circumstance,
+      yes: "the top of the meringue sank into a deep crater",
+      no: "the meringue rose to a perfect peak, with no crater",
+    }
   lamp
     | Entry {
       time: "9:00",
@@ -379,6 +406,15 @@ pub table Detail | entry: Entry {
       kind: :act([:benno, :odile, :felix], "Warm spirit lights first time."),
       yes: "stood the dessert's jug under the heat lamp",
       no: "kept the dessert's jug away from the lamp",
+    }
+  cloche
+    | Entry {
+      time: "9:02",
+      place: :kitchen,
+      percent: 30,
+      kind: :act([:benno, :felix], "Half of a dessert is the reveal."),
+      yes: "covered the dessert, jug included, with a silver cloche",
+      no: "left the silver cloche on its hook",
     }
   measure
     | Entry {
@@ -404,16 +440,16 @@ pub table Detail | entry: Entry {
       time: "9:10",
       place: :kitchen,
       kind: :mishap,
-      ways: [[:rum], [:measure], [:splash]],
-      yes: "the dessert went out with enough fuel to reach orbit",
-      no: "the dessert went out with no more fuel than the recipe says",
+      ways: [[:rum, :crater], [:measure, :crater], [:splash, :crater]],
+      yes: "the dessert held enough fuel to reach orbit",
+      no: "the dessert held no more fuel than the recipe says",
     }
   fumes
     | Entry {
       time: "9:12",
       place: :kitchen,
       kind: :mishap,
-      ways: [[:lamp]],
+      ways: [[:lamp, :cloche]],
       yes: "warm fumes hung about the dessert",
       no: "the dessert gave off no fumes",
     }
@@ -426,12 +462,21 @@ pub table Detail | entry: Entry {
       yes: "the uncles began a bellowing quarrel about a boat",
       no: "the uncles' old quarrel about a boat lay buried",
     }
+  castor
+    | Entry {
+      time: "9:14",
+      place: :kitchen,
+      percent: 40,
+      kind: :circumstance,
+      yes: "the slim trolley lost a castor, leaving only the wide one",
+      no: "the slim trolley kept every castor",
+    }
   aisle
     | Entry {
       time: "9:15",
       place: :dining_room,
       kind: :mishap,
-      ways: [[:bass], [:table]],
+      ways: [[:bass, :castor], [:table, :castor]],
       yes: "the side aisle was too narrow for the trolley",
       no: "the side aisle was clear",
     }
@@ -488,9 +533,9 @@ pub table Detail | entry: Entry {
       time: "9:23",
       place: :lobby,
       kind: :mishap,
-      ways: [[:palm], [:coats], [:stack]],
-      yes: "the fire panel's cancel button was out of reach",
-      no: "the fire panel's cancel button was within easy reach",
+      ways: [[:palm, :bulb], [:coats, :bulb], [:stack, :bulb]],
+      yes: "there was no finding the fire panel's cancel button",
+      no: "the fire panel's cancel button was easy to find",
     }
   din
     | Entry {
@@ -506,7 +551,7 @@ pub table Detail | entry: Entry {
       time: "9:25",
       place: :lobby,
       kind: :mishap,
-      ways: [[:napkin], [:din]],
+      ways: [[:napkin, :curtain], [:din]],
       yes: "nobody could have heard the fire panel's buzzer",
       no: "anybody could have heard the fire panel's buzzer",
     }
