@@ -608,3 +608,6 @@ pub fn Detail.is_act(self) -> Bool { @entry.kind is :act(..) }
 
 // The details that can help to bring this one about.
 pub fn Detail.ingredients(self) -> List<Detail> { @entry.ways.flat_map(way => way) }
+
+// Everyone saw these, including the manager.
+pub fn Detail.is_public(self) -> Bool { self is :dessert | :soaking }

@@ -79,7 +79,7 @@ fn draw_rule(detail: Detail, plot: Set<Detail>, edit rng: random.Rng) -> Rule {
 
 // An act always has a witness besides its doer, who may keep quiet about it.
 fn draw_part(detail: Detail, edit rng: random.Rng) -> Part {
-  if detail is :dessert | :soaking { return Part { doer: none, witnesses: Person.all } }
+  if detail.is_public() { return Part { doer: none, witnesses: Person.all } }
 
   doer = if detail.entry.kind is :act(doers, _) { rng.choice(doers) } else { none }
   others = detail.entry.place.regulars().filter(person => doer != person)
