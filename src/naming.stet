@@ -1,0 +1,91 @@
+// Works out which person or detail the player means.
+import ./details { Detail }
+import ./evening { Evening }
+import ./staff { Person }
+
+const word_breaks = ascii_set_where(c => not (c.is_letter() or c.is_digit() or c == ','))
+
+// Splits a line into lower-case words. A comma counts as a word.
+pub fn words_of(line: Str) -> List<Text> {
+  plain = line.lower_ascii().replace("’", "'").replace(",", " , ")
+  plain.split_in(word_breaks).filter(word => not word.is_empty()).map(word => "{word}")
+}
+
+// Finds a member of staff by name or by job.
+pub fn person_in(words: [Text]) -> Person? {
+  for word in words {
+    if Person.from_name(word) is some(person) { return person }
+  }
+
+  Person.all.first_where(person => words_of(person.job).all(word => words.has(word)))
+}
+
+// The words fit no detail, or fit each of `candidates` equally well.
+pub data Unclear { candidates: List<Detail> }
+
+// Finds the detail that the words describe best. One that the player hasn't heard of takes a
+// closer match, and is never offered as a choice, which would give it away.
+pub fn detail_in(words: [Text], evening: Evening, known: Set<Detail>) -> Detail {
+  stems = stems_of(words)
+  scores = Detail.all.map(detail => {
+    score = likeness(stems, detail)
+    if not known.has(detail) {
+      return if score >= 2 { score } else { 0 }
+    }
+
+    if evening.doer(detail) is some(doer) and words.has(doer.name) { score + 1 } else { score }
+  })
+
+  top = scores.max() else panic("there are details")
+  best = Detail.all.filter(detail => top > 0 and scores[detail.fact()] == top)
+  if best is [only] { return only }
+
+  candidates = best.filter(detail => known.has(detail) or stems.has(stem(detail.name)))
+  [only] = candidates else fail Unclear { candidates }
+  only
+}
+
+// Finds each of the details in a phrase such as "the door and the fan", in the order of time.
+pub fn details_in(words: [Text], evening: Evening, known: Set<Detail>) -> List<Detail> {
+  // In a sentence, a comma seldom begins another detail.
+  is_plain_list =
+    words.all(word => word is "and" | "or" | "," or Detail.from_name(word) is not none)
+  var named = Set<Detail>()
+  for phrase in words.split_where(word => word is "and" | "or" or (is_plain_list and word == ",")) {
+    if not phrase.is_empty() { named.add(detail_in(phrase, evening, known)) }
+  }
+
+  if named.is_empty() { fail Unclear { candidates: [] } }
+  Detail.all.filter(detail => named.has(detail))
+}
+
+// A detail's name counts for two, and each other word of its description for one.
+fn likeness(stems: Set<Text>, detail: Detail) -> Int {
+  name = stem(detail.name)
+  others = descriptions[detail.fact()].count(word => word != name and stems.has(word))
+  if stems.has(name) { others + 2 } else { others }
+}
+
+const descriptions: List<Set<Text>> =
+  Detail.all.map(detail => { stems_of(words_of("{detail.entry.yes} {detail.entry.no}")) })
+
+const filler: Set<Text> = Set.of(words_of("""
+  , a about an any as at be been by could d did didn do down for from had hadn have in into is it
+  its just left never no not of off on one only out s so t than that the there to too up was wasn
+  were weren with without
+  """))
+
+fn stems_of(words: [Text]) -> Set<Text> {
+  Set.of(words.filter(word => not filler.has(word)).map(word => stem(word)))
+}
+
+// Just enough to match "prop" with "propped", and "oven" with "ovens".
+fn stem(word: Str) -> Text {
+  var root = "{word}"
+  for ending in ["ing", "ed", "s", "e"] {
+    if root.strip_suffix(ending) is some(rest) and rest.size >= 3 { root = "{rest}" }
+  }
+
+  if root.size > 3 and root[root.size - 1] == root[root.size - 2] { _ = root.pop() }
+  root
+}

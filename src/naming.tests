@@ -1,0 +1,42 @@
+const some_evening = Evening(1)
+
+fn named(phrase: Str, known: [Detail] = Detail.all) -> List<Detail> {
+  details_in(words_of(phrase), some_evening, Set.of(known))
+}
+
+expect words_of("  What if Ravi’s RUM,door?") == ["what", "if", "ravi", "s", "rum", ",", "door"]
+expect person_in(words_of("to Marta")) == :marta
+expect person_in(words_of("the head waiter")) == :ines
+expect person_in(words_of("the chef")) == none
+
+test "a detail answers to its name and to both of its descriptions" {
+  detail = each(Detail.all)
+  expect named(detail.name, []) == [detail]
+  expect named(detail.entry.yes) == [detail]
+  expect named(detail.entry.no) == [detail]
+}
+
+test "a sentence names one detail, though it mentions others" {
+  expect named("the dessert had had no rum in it") == [:rum]
+  expect named("the heat lamp had been off") == [:lamp]
+  expect named("nobody had thought to prop it open") == [:door]
+  expect named("the band's amplifier was quieter") == [:amplifier]
+}
+
+test "several details are joined by and, or, or commas" {
+  expect named("the fan had been off and the door shut") == [:door, :fan]
+  expect named("fan, door, or window") == [:door, :window, :fan]
+  expect named("fan and fan") == [:fan]
+}
+
+test "a doer's name picks out what they're known to have done" {
+  expect named("Odile", [:sauce, :rain, :rounds]) == [:sauce]
+  expect named("Odile", [:rain]) fails Unclear { candidates: [] }
+}
+
+test "unclear words offer only details that the player knows or typed" {
+  expect named("the panel", [:palm, :coats, :rain]) fails Unclear { candidates: [:palm, :coats] }
+  expect named("the panel", [:rain]) fails Unclear { candidates: [] }
+  expect named("door window", [:door]) fails Unclear { candidates: [:door, :window] }
+  expect named(each("", "and", "the moon was blue")) fails Unclear { candidates: [] }
+}
