@@ -32,7 +32,8 @@ pub fn vary(phrases: [Str], turn: Size) -> Text {
 // Wraps the text. `label` begins the first line, and the others are indented to match.
 pub fn paragraph(text: Str, label: Str = "") -> List<Text> {
   indent = label.char_count()
-  var lines = wrapping.at_spaces(text, F64(line_width - indent), word => F64(word.char_count()))
+  flowing = text.replace("\n", " ")
+  var lines = wrapping.at_spaces(flowing, F64(line_width - indent), word => F64(word.char_count()))
   for index in 0..lines.size {
     lines[index].insert(0, if index == 0 { label } else { " ".repeat(indent) })
   }

@@ -6,3 +6,5 @@ test "a paragraph hangs from its label" {
   expect paragraph("flambé ".repeat(12), "9:30  ")
     == ["9:30  {"flambé ".repeat(10).trim()}", "      flambé flambé"]
 }
+
+expect paragraph("one\ntwo") == ["one two"]

@@ -1,0 +1,43 @@
+// Reads a line that the player typed.
+import ./details { Detail }
+import ./evening { Evening }
+import ./naming
+import ./staff { Person }
+
+pub type Command = interview(Person) | ask(Person, Detail) | notes | staff | help | quit
+
+// A line can also fail with `naming.Unclear`.
+pub table Confusion | advice: Str {
+  unknown_command   | "That isn't something you can do here. Type \"help\" to see what is."
+  no_person         | "Ask whom? Type \"staff\" to see who's here."
+}
+
+// Returns none for a line with no words.
+pub fn parse(line: Str, evening: Evening, known: Set<Detail>) -> Command? {
+  words = naming.words_of(line)
+  match words {
+    [] => none
+    ["notes" | "notebook"] => :notes
+    ["staff"] => :staff
+    ["help"] => :help
+    ["quit" | "exit"] => :quit
+    ["ask" | "question" | "interview" | "talk", ..] => parse_question(words[1..], evening, known)
+    [first, ..] if Person.from_name(first) is not none => parse_question(words, evening, known)
+    else => fail Confusion.unknown_command
+  }
+}
+
+// Reads "Marta", "Marta about the door" or just "Marta door".
+fn parse_question(words: [Text], evening: Evening, known: Set<Detail>) -> Command {
+  if words.first() is some(first) and Person.from_name(first) is some(person) and words.size > 1 {
+    return :ask(person, naming.detail_in(words[1..], evening, known))
+  }
+
+  about = words.find("about")
+  person = naming.person_in(words[..about else words.size]) else fail Confusion.no_person
+  if about is some(at) {
+    :ask(person, naming.detail_in(words[at + 1..], evening, known))
+  } else {
+    :interview(person)
+  }
+}

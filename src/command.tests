@@ -1,0 +1,15 @@
+const some_evening = Evening(1)
+
+fn read(line: Str) -> Command? { parse(line, some_evening, Set.of(Detail.all)) }
+
+expect read(" \t") == none
+expect read("NOTES") == :notes
+expect read("dance") fails Confusion.unknown_command
+
+test "questions" {
+  expect read(each("ask Marta", "marta", "talk to the porter")) == :interview(:marta)
+  expect read(each("ask marta about the door", "Marta, [door]?", "ask the porter about onions"))
+    == :ask(:marta, :door)
+  expect read(each("ask", "ask about Marta", "ask the cat")) fails Confusion.no_person
+  expect read("ask Marta about") fails naming.Unclear { candidates: [] }
+}

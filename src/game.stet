@@ -1,0 +1,116 @@
+// One investigation: takes each line that the player types, and returns the lines to print.
+import ./command { Command, Confusion }
+import ./details { Detail }
+import ./evening { Evening }
+import ./interview
+import ./naming { Unclear }
+import ./prose { paragraph }
+import ./staff { Person }
+import ./testimony
+
+pub type Game {
+  pub readonly evening: Evening,
+  pub readonly is_over: Bool = false,
+  known: Set<Detail>,  // The notebook, which looks up what happened in the evening.
+}
+
+pub fn Game.new(take evening: Evening) -> Game {
+  Game { evening, known: Set.of(Detail.all.filter(detail => detail.is_public())) }
+}
+
+pub fn Game.introduction(self) -> List<Text> {
+  opening = """
+    You manage the Golden Quince. At half past nine the flaming dessert [dessert] came in, and two
+    minutes later the sprinklers opened over eighty guests [soaking]. Everyone blames someone else.
+    The owner wants a report by morning. Luckily, you have read a great many detective novels.
+    """
+
+  sections([
+    ["WHO SOAKED THE BANQUET - evening {@evening.number}"],
+    paragraph(opening),
+    staff_list(),
+    help_text.lines().map(line => "{line}"),
+  ])
+}
+
+const help_text = """
+  ask Marta                   hear what Marta has to say
+  ask Marta about soaking     ask what lay behind a detail
+  notes, staff, help, quit
+
+  Name a detail by its word in [brackets], or describe it. Staff never lie, but
+  they leave things out, and not all that they saw mattered.
+  """
+
+pub fn Game.respond(edit self, line: Str) -> List<Text> {
+  // Nothing that the player types alters the real evening.
+  claim identical(@evening, old @evening)
+
+  parsed = command.parse(line, @evening, @known) catch e {
+    return match e {
+      Confusion(confusion) => paragraph(confusion.advice)
+      Unclear(unclear) => @ask_which(unclear.candidates)
+    }
+  }
+
+  if parsed is some(order) { @obey(order) } else { [] }
+}
+
+pub fn Game.farewell(self) -> List<Text> {
+  paragraph("You leave the mystery of evening {@evening.number} for another day.")
+}
+
+fn Game.obey(edit self, order: Command) -> List<Text> {
+  match order {
+    :interview(person) => @interview(person)
+    :ask(person, subject) => @ask(person, subject)
+    :notes => @notes()
+    :staff => staff_list()
+    :help => help_text.lines().map(line => "{line}")
+    :quit => {
+      @is_over = true
+      @farewell()
+    }
+  }
+}
+
+fn Game.interview(edit self, person: Person) -> List<Text> {
+  account = testimony.account(@evening, person)
+  @known.extend(account.told)
+  @known.add(account.accusation)
+  paragraph(interview.speak_account(@evening, person, account))
+}
+
+fn Game.ask(edit self, person: Person, subject: Detail) -> List<Text> {
+  answer = testimony.answer(@evening, person, subject)
+  @known.extend(answer.told)
+  if answer.confirms { @known.add(subject) }
+  referral = testimony.best_to_ask(@evening, subject, @known)
+  paragraph(interview.speak_answer(@evening, person, subject, answer, referral))
+}
+
+fn Game.notes(self) -> List<Text> {
+  known = Detail.all.filter(detail => @known.has(detail))
+  ["What really happened:"] + known.flat_map(detail => @note(detail))
+}
+
+// An act is marked with a star.
+fn Game.note(self, detail: Detail) -> List<Text> {
+  label = "{detail.entry.time} {if detail.is_act() { "*" } else { " " }} {prose.tag(detail)}"
+  paragraph(prose.clause(@evening, detail, @evening.happened(detail)), label.pad_end(22))
+}
+
+fn Game.ask_which(self, candidates: [Detail]) -> List<Text> {
+  if candidates.is_empty() {
+    return paragraph("Which detail? Name it by its word in brackets. \"notes\" lists yours.")
+  }
+
+  paragraph("Which do you mean: {prose.tags(candidates, " or ")}?")
+}
+
+fn staff_list() -> List<Text> {
+  paragraph("On duty: {Person.all.map(person => "{person.title} the {person.job}").join(", ")}.")
+}
+
+// Puts a blank line between each two.
+fn sections(parts: [List<Text>]) -> List<Text> { parts.join([""]) }
