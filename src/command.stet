@@ -3,13 +3,22 @@ import ./details { Detail }
 import ./evening { Evening }
 import ./naming
 import ./staff { Person }
+import ./story { WhatIf }
 
-pub type Command = interview(Person) | ask(Person, Detail) | notes | staff | help | quit
+pub type Command =
+  | interview(Person)
+  | ask(Person, Detail)
+  | what_if(WhatIf)
+  | notes
+  | staff
+  | help
+  | quit
 
 // A line can also fail with `naming.Unclear`.
 pub table Confusion | advice: Str {
   unknown_command   | "That isn't something you can do here. Type \"help\" to see what is."
   no_person         | "Ask whom? Type \"staff\" to see who's here."
+  flipped_and_kept  | "A detail can't both change and stay as it was."
 }
 
 // Returns none for a line with no words.
@@ -22,6 +31,8 @@ pub fn parse(line: Str, evening: Evening, known: Set<Detail>) -> Command? {
     ["help"] => :help
     ["quit" | "exit"] => :quit
     ["ask" | "question" | "interview" | "talk", ..] => parse_question(words[1..], evening, known)
+    ["what", "if", ..] => parse_what_if(words[2..], evening, known)
+    ["whatif" | "suppose" | "if", ..] => parse_what_if(words[1..], evening, known)
     [first, ..] if Person.from_name(first) is not none => parse_question(words, evening, known)
     else => fail Confusion.unknown_command
   }
@@ -40,4 +51,13 @@ fn parse_question(words: [Text], evening: Evening, known: Set<Detail>) -> Comman
   } else {
     :interview(person)
   }
+}
+
+// Reads "rum and measure", or "rum but not splash".
+fn parse_what_if(words: [Text], evening: Evening, known: Set<Detail>) -> Command {
+  but = words.find("but")
+  flipped = naming.details_in(words[..but else words.size], evening, known)
+  kept = if but is some(at) { naming.details_in(words[at + 1..], evening, known) } else { [] }
+  if kept.any(detail => flipped.has(detail)) { fail Confusion.flipped_and_kept }
+  :what_if(WhatIf { flipped, kept })
 }

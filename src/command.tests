@@ -13,3 +13,12 @@ test "questions" {
   expect read(each("ask", "ask about Marta", "ask the cat")) fails Confusion.no_person
   expect read("ask Marta about") fails naming.Unclear { candidates: [] }
 }
+
+test "what-ifs" {
+  expect read(each("what if door", "What if the door had been shut?", "suppose [door]"))
+    == :what_if(WhatIf { flipped: [:door] })
+  expect read("what if measure and rum, but not splash, wave")
+    == :what_if(WhatIf { flipped: [:rum, :measure], kept: [:splash, :wave] })
+  expect read("what if rum but not rum") fails Confusion.flipped_and_kept
+  expect read(each("what if", "what if but rum", "what if rum but")) fails naming.Unclear { .. }
+}

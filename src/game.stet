@@ -4,15 +4,20 @@ import ./details { Detail }
 import ./evening { Evening }
 import ./interview
 import ./naming { Unclear }
-import ./prose { paragraph }
+import ./prose { headed, paragraph, sections }
 import ./staff { Person }
+import ./story { WhatIf }
 import ./testimony
 
 pub type Game {
   pub readonly evening: Evening,
   pub readonly is_over: Bool = false,
   known: Set<Detail>,  // The notebook, which looks up what happened in the evening.
+  trials: List<Trial> = [],
 }
+
+// A what-if that the player has asked, and how it ended.
+data Trial { question: WhatIf, is_soaked: Bool }
 
 pub fn Game.new(take evening: Evening) -> Game {
   Game { evening, known: Set.of(Detail.all.filter(detail => detail.is_public())) }
@@ -36,6 +41,9 @@ pub fn Game.introduction(self) -> List<Text> {
 const help_text = """
   ask Marta                   hear what Marta has to say
   ask Marta about soaking     ask what lay behind a detail
+  what if rum                 rerun the evening with that detail the other way
+  what if door and fan        change two details, or more
+  what if rum but not splash  change one, and keep another as it really was
   notes, staff, help, quit
 
   Name a detail by its word in [brackets], or describe it. Staff never lie, but
@@ -64,6 +72,7 @@ fn Game.obey(edit self, order: Command) -> List<Text> {
   match order {
     :interview(person) => @interview(person)
     :ask(person, subject) => @ask(person, subject)
+    :what_if(question) => @what_if(question)
     :notes => @notes()
     :staff => staff_list()
     :help => help_text.lines().map(line => "{line}")
@@ -89,12 +98,35 @@ fn Game.ask(edit self, person: Person, subject: Detail) -> List<Text> {
   paragraph(interview.speak_answer(@evening, person, subject, answer, referral))
 }
 
-fn Game.notes(self) -> List<Text> {
-  known = Detail.all.filter(detail => @known.has(detail))
-  ["What really happened:"] + known.flat_map(detail => @note(detail))
+fn Game.what_if(edit self, question: WhatIf) -> List<Text> {
+  tale = story.imagine(@evening, question)
+  lines = paragraph(tale.tell(@evening, @known))
+  trial = Trial { question, is_soaked: tale.is_soaked }
+  @known.extend(tale.beats.map(beat => beat.detail))
+  _ = @trials.push_unique(trial)
+  lines + trial.summary()
 }
 
-// An act is marked with a star.
+fn Trial.summary(self) -> List<Text> {
+  var named = prose.tags(@question.flipped, " and ")
+  if not @question.kept.is_empty() { named.add(" but not {prose.tags(@question.kept, " or ")}") }
+  paragraph("Changing {named}: {if @is_soaked { "still soaked" } else { "dry" }}.", "=> ")
+}
+
+fn Game.notes(self) -> List<Text> {
+  sections([
+    headed("What went on (a star marks somebody's act):", @notes_where(true)),
+    headed("What didn't go wrong in the real evening:", @notes_where(false)),
+    headed("What if:", @trials.flat_map(trial => trial.summary())),
+  ])
+}
+
+fn Game.notes_where(self, happened: Bool) -> List<Text> {
+  Detail.all
+    .filter(detail => @known.has(detail) and @evening.happened(detail) == happened)
+    .flat_map(detail => @note(detail))
+}
+
 fn Game.note(self, detail: Detail) -> List<Text> {
   label = "{detail.entry.time} {if detail.is_act() { "*" } else { " " }} {prose.tag(detail)}"
   paragraph(prose.clause(@evening, detail, @evening.happened(detail)), label.pad_end(22))
@@ -111,6 +143,3 @@ fn Game.ask_which(self, candidates: [Detail]) -> List<Text> {
 fn staff_list() -> List<Text> {
   paragraph("On duty: {Person.all.map(person => "{person.title} the {person.job}").join(", ")}.")
 }
-
-// Puts a blank line between each two.
-fn sections(parts: [List<Text>]) -> List<Text> { parts.join([""]) }

@@ -22,3 +22,14 @@ test "any line gets a reply that fits the screen" (lines: List<Text>) {
     expect game.respond(line).all(reply => reply.char_count() <= 78)
   }
 }
+
+test "a what-if leaves the real evening in the notebook, and in what the staff say" {
+  var game = Game(some_evening)
+  before = game.say("ask Ravi")
+  expect game.say("what if the dessert had been served unlit").ends_with("[dessert]: dry.")
+  expect game.say("ask Ravi") == before
+
+  notes = game.say("notes")
+  expect notes.contains("[alarm] the alarm tripped") and notes.contains("the sprinklers opened")
+  expect notes.ends_with("What if: => Changing [dessert]: dry.")
+}

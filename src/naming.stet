@@ -48,8 +48,9 @@ pub fn detail_in(words: [Text], evening: Evening, known: Set<Detail>) -> Detail 
 // Finds each of the details in a phrase such as "the door and the fan", in the order of time.
 pub fn details_in(words: [Text], evening: Evening, known: Set<Detail>) -> List<Detail> {
   // In a sentence, a comma seldom begins another detail.
-  is_plain_list =
-    words.all(word => word is "and" | "or" | "," or Detail.from_name(word) is not none)
+  is_plain_list = words.all(
+    word => word is "and" | "or" or filler.has(word) or Detail.from_name(word) is not none
+  )
   var named = Set<Detail>()
   for phrase in words.split_where(word => word is "and" | "or" or (is_plain_list and word == ",")) {
     if not phrase.is_empty() { named.add(detail_in(phrase, evening, known)) }

@@ -40,3 +40,13 @@ pub fn paragraph(text: Str, label: Str = "") -> List<Text> {
 
   lines
 }
+
+// No lines need no heading.
+pub fn headed(heading: Text, lines: List<Text>) -> List<Text> {
+  if lines.is_empty() { [] } else { [heading] + lines }
+}
+
+// Puts a blank line between the parts that aren't empty.
+pub fn sections(parts: [List<Text>]) -> List<Text> {
+  parts.filter(part => not part.is_empty()).join([""])
+}

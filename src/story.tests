@@ -1,0 +1,47 @@
+// A slow model, from the table of details. Only the luck is taken from the evening.
+fn happens(evening: Evening, question: WhatIf, detail: Detail) -> Bool {
+  if question.flipped.has(detail) { return not evening.happened(detail) }
+  if question.kept.has(detail) { return evening.happened(detail) }
+
+  is_inclined = not evening.world.model.rules[detail.fact()].ways.is_empty()
+  is_inclined
+    and detail.entry.ways.any(way => way.all(part => happens(evening, question, part)))
+    and not detail.entry.unless.any(other => happens(evening, question, other))
+}
+
+fn expect_faithful(evening: Evening, question: WhatIf) {
+  story = imagine(evening, question)
+  text = story.tell(evening, Set())
+  expect story.is_soaked == happens(evening, question, :soaking)
+  for detail in Detail.all {
+    would = happens(evening, question, detail)
+    expect not text.contains(prose.clause(evening, detail, not would))
+    if would != evening.happened(detail) or detail == :soaking {
+      expect text.contains("{prose.clause(evening, detail, would)} [{detail.name}]")
+    }
+  }
+}
+
+test "a story tells all that one detail would have changed, and nothing false" {
+  evening = Evening(u64(each(0..8)))
+  for detail in Detail.all { expect_faithful(evening, WhatIf { flipped: [detail] }) }
+}
+
+test "so does a story about several" (number: u64, flipped: List<Detail>, kept: List<Detail>) {
+  evening = Evening(number)
+  for detail in Detail.all {
+    expect_faithful(evening, WhatIf { flipped: [detail] + flipped, kept })
+  }
+}
+
+test "each cause can be shown by a what-if that keeps the understudies out" {
+  evening = Evening(u64(each(0..60)))
+  kept = [Detail.splash, :wave, :stack].filter(understudy => not evening.happened(understudy))
+  for cause in evening.causes {
+    acts = cause.acts().map(act => Detail.all[act])
+    expect not imagine(evening, WhatIf { flipped: acts, kept }).is_soaked
+    if acts.size == 2 {
+      expect acts.all(act => imagine(evening, WhatIf { flipped: [act], kept }).is_soaked)
+    }
+  }
+}
