@@ -131,3 +131,20 @@ pub fn are_complete(world: World, acts: [Size], known: [Cause], outcome: Size) -
     are_complete(world, acts.filter(act => act != spared), known[1..], outcome)
   })
 }
+
+// Returns one chain of facts by which `act`, which is part of `cause`, led to the outcome.
+pub fn chain(world: World, cause: Cause, act: Size, outcome: Size) -> List<Size> {
+  require outcome < world.real.size
+
+  with_act = without(world, cause.acts().filter(other => other != act))
+  without_act = without(world, cause.acts())
+  var links: List<Size> = [outcome], fact = outcome
+  while fact != act {
+    way = world.model.rules[fact].ways.first_where(way => way.all(part => with_act[part]))
+      else panic("what happened had a way")
+    fact = way.first_where(part => not without_act[part]) else panic("what was lost lost its way")
+    links.push(fact)
+  }
+
+  links.reversed()
+}

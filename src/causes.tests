@@ -50,3 +50,9 @@ test "the causes are complete unless trying every set finds a larger one" (ways:
 
   expect are_complete(world, acts, find(world, acts, 4), 4) == not has_large_cause
 }
+
+test "each act of a pair has its own chain, which skips side effects" {
+  world = world_of(2, [Rule { ways: [[0]] }, Rule { ways: [[0]] }, Rule { ways: [[1], [3]] }])
+  expect chain(world, :either(0, 1), 0, 4) == [0, 3, 4]
+  expect chain(world, :either(0, 1), 1, 4) == [1, 4]
+}
