@@ -1,4 +1,5 @@
 // Reads a line that the player typed.
+import ./causes { Cause }
 import ./details { Detail }
 import ./evening { Evening }
 import ./naming
@@ -9,6 +10,11 @@ pub type Command =
   | interview(Person)
   | ask(Person, Detail)
   | what_if(WhatIf)
+  | blame(List<Cause>)
+  | withdraw(List<Detail>)
+  | report
+  | submit
+  | give_up
   | notes
   | staff
   | help
@@ -19,6 +25,7 @@ pub table Confusion | advice: Str {
   unknown_command   | "That isn't something you can do here. Type \"help\" to see what is."
   no_person         | "Ask whom? Type \"staff\" to see who's here."
   flipped_and_kept  | "A detail can't both change and stay as it was."
+  not_a_pair        | "A pair is two different acts, as in \"blame door or fan\"."
 }
 
 // Returns none for a line with no words.
@@ -27,12 +34,17 @@ pub fn parse(line: Str, evening: Evening, known: Set<Detail>) -> Command? {
   match words {
     [] => none
     ["notes" | "notebook"] => :notes
+    ["report"] => :report
+    ["submit"] | ["submit", "report"] => :submit
+    ["give", "up"] => :give_up
     ["staff"] => :staff
     ["help"] => :help
     ["quit" | "exit"] => :quit
     ["ask" | "question" | "interview" | "talk", ..] => parse_question(words[1..], evening, known)
     ["what", "if", ..] => parse_what_if(words[2..], evening, known)
     ["whatif" | "suppose" | "if", ..] => parse_what_if(words[1..], evening, known)
+    ["blame" | "accuse", ..] => parse_blame(words[1..], evening, known)
+    ["withdraw", ..] => :withdraw(naming.details_in(words[1..], evening, known))
     [first, ..] if Person.from_name(first) is not none => parse_question(words, evening, known)
     else => fail Confusion.unknown_command
   }
@@ -60,4 +72,15 @@ fn parse_what_if(words: [Text], evening: Evening, known: Set<Detail>) -> Command
   kept = if but is some(at) { naming.details_in(words[at + 1..], evening, known) } else { [] }
   if kept.any(detail => flipped.has(detail)) { fail Confusion.flipped_and_kept }
   :what_if(WhatIf { flipped, kept })
+}
+
+// "lamp and cloche" are a cause each, but "bass or table" is one pair.
+fn parse_blame(words: [Text], evening: Evening, known: Set<Detail>) -> Command {
+  acts = naming.details_in(words, evening, known).map(act => act.fact())
+  if not words.any(word => word is "or" | "either" | "pair") {
+    return :blame(acts.map(act => Cause.alone(act)))
+  }
+
+  [first, second] = acts else fail Confusion.not_a_pair
+  :blame([:either(first, second)])
 }

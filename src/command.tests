@@ -22,3 +22,11 @@ test "what-ifs" {
   expect read("what if rum but not rum") fails Confusion.flipped_and_kept
   expect read(each("what if", "what if but rum", "what if rum but")) fails naming.Unclear { .. }
 }
+
+test "findings" {
+  (door, fan) = (Detail.door.fact(), Detail.fan.fact())
+  expect read("blame fan and door") == :blame([:alone(door), :alone(fan)])
+  expect read(each("blame fan or door", "blame either the door or the fan", "blame pair door, fan"))
+    == :blame([:either(door, fan)])
+  expect read(each("blame fan or fan", "blame fan or door or rum")) fails Confusion.not_a_pair
+}

@@ -1,5 +1,7 @@
 // One investigation: takes each line that the player types, and returns the lines to print.
+import ./causes { Cause }
 import ./command { Command, Confusion }
+import ./denouement
 import ./details { Detail }
 import ./evening { Evening }
 import ./interview
@@ -8,12 +10,14 @@ import ./prose { headed, paragraph, sections }
 import ./staff { Person }
 import ./story { WhatIf }
 import ./testimony
+import ./verdict
 
 pub type Game {
   pub readonly evening: Evening,
   pub readonly is_over: Bool = false,
   known: Set<Detail>,  // The notebook, which looks up what happened in the evening.
   trials: List<Trial> = [],
+  report: List<Cause> = [],  // No act is in two findings.
 }
 
 // A what-if that the player has asked, and how it ended.
@@ -44,10 +48,16 @@ const help_text = """
   what if rum                 rerun the evening with that detail the other way
   what if door and fan        change two details, or more
   what if rum but not splash  change one, and keep another as it really was
-  notes, staff, help, quit
+  blame rum                   report an act that the soaking needed
+  blame door or fan           report a pair where either would have been enough
+  withdraw rum                take an act out of your report
+  report, submit              read your report, or hand it in and end the game
+  notes, staff, help, give up, quit
 
   Name a detail by its word in [brackets], or describe it. Staff never lie, but
-  they leave things out, and not all that they saw mattered.
+  they leave things out, and not all that they saw mattered. There are several
+  causes, and at least one is a pair. Judge what happened: an act still counts
+  if somebody else would have stepped in and done the same harm.
   """
 
 pub fn Game.respond(edit self, line: Str) -> List<Text> {
@@ -73,6 +83,14 @@ fn Game.obey(edit self, order: Command) -> List<Text> {
     :interview(person) => @interview(person)
     :ask(person, subject) => @ask(person, subject)
     :what_if(question) => @what_if(question)
+    :blame(findings) => @blame(findings)
+    :withdraw(acts) => {
+      @withdraw(acts.map(act => act.fact()))
+      @read_report()
+    }
+    :report => @read_report()
+    :submit => if @report.is_empty() { @read_report() } else { @conclude() }
+    :give_up => @conclude()
     :notes => @notes()
     :staff => staff_list()
     :help => help_text.lines().map(line => "{line}")
@@ -111,6 +129,48 @@ fn Trial.summary(self) -> List<Text> {
   var named = prose.tags(@question.flipped, " and ")
   if not @question.kept.is_empty() { named.add(" but not {prose.tags(@question.kept, " or ")}") }
   paragraph("Changing {named}: {if @is_soaked { "still soaked" } else { "dry" }}.", "=> ")
+}
+
+// A new finding about an act takes the place of an earlier one.
+fn Game.blame(edit self, findings: [Cause]) -> List<Text> {
+  acts = findings.flat_map(finding => finding.acts())
+  for act in acts {
+    if @objection_to_blaming(Detail.all[act]) is some(objection) { return paragraph(objection) }
+  }
+
+  @withdraw(acts)
+  @report.extend(findings)
+  @read_report()
+}
+
+fn Game.objection_to_blaming(self, detail: Detail) -> Text? {
+  if not @known.has(detail) {
+    "You've heard nothing about {prose.tag(detail)} yet."
+  } else if not detail.is_act() {
+    "You can only blame somebody's act, and {prose.tag(detail)} isn't one."
+  } else if not @evening.happened(detail) {
+    "That never happened: {prose.tagged(@evening, detail)}."
+  } else {
+    none
+  }
+}
+
+fn Game.withdraw(edit self, acts: [Size]) {
+  @report.retain(finding => not finding.acts().any(act => acts.has(act)))
+}
+
+fn Game.read_report(self) -> List<Text> {
+  if @report.is_empty() {
+    return paragraph("Your report is empty. Add to it with \"blame\", or \"give up\".")
+  }
+
+  findings = @report.flat_map(finding => paragraph(denouement.describe(@evening, finding), "  - "))
+  headed("Your report so far blames the soaking on this:", findings)
+}
+
+fn Game.conclude(edit self) -> List<Text> {
+  @is_over = true
+  denouement.tell(@evening, verdict.weigh(@evening, @report))
 }
 
 fn Game.notes(self) -> List<Text> {

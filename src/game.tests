@@ -33,3 +33,41 @@ test "a what-if leaves the real evening in the notebook, and in what the staff s
   expect notes.contains("[alarm] the alarm tripped") and notes.contains("the sprinklers opened")
   expect notes.ends_with("What if: => Changing [dessert]: dry.")
 }
+
+// Evening 7, with everything in the notebook.
+fn well_informed() -> Game { Game { evening: Evening(7), known: Set.of(Detail.all) } }
+
+test "only an act that's known to have happened can be blamed" {
+  var game = Game(Evening(7))
+  expect game.say("blame lamp") == "You've heard nothing about [lamp] yet."
+
+  game = well_informed()
+  expect game.say("blame lamp and wind").starts_with("You can only blame somebody's act")
+  expect game.say("blame lamp or rum").starts_with("That never happened")
+  expect game.say("submit").starts_with("Your report is empty") and not game.is_over
+}
+
+test "a report can't hedge, since each act is in one finding at most" {
+  var game = well_informed()
+  for line in [
+    "blame bass",
+    "blame table or lamp",
+    "blame wine",
+    "blame table or bass",
+    "blame wine",
+  ] {
+    _ = game.say(line)
+  }
+
+  expect game.report
+    == [:either(Detail.bass.fact(), Detail.table.fact()), :alone(Detail.wine.fact())]
+  _ = game.say("withdraw table")
+  expect game.report == [:alone(Detail.wine.fact())]
+}
+
+test "submitting or giving up ends the game with the verdict" {
+  var game = well_informed()
+  _ = game.say("blame cards, wine, lamp and cloche")
+  _ = game.say("blame table or bass")
+  expect game.say(each("submit", "give up")).contains("You score 10 out of 10.") and game.is_over
+}

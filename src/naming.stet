@@ -71,8 +71,8 @@ const descriptions: List<Set<Text>> =
   Detail.all.map(detail => { stems_of(words_of("{detail.entry.yes} {detail.entry.no}")) })
 
 const filler: Set<Text> = Set.of(words_of("""
-  , a about an any as at be been by could d did didn do down for from had hadn have in into is it
-  its just left never no not of off on one only out s so t than that the there to too up was wasn
+  , a about an any as at be been by could d did didn do down either for from had hadn have in into is it
+  its just left never no not of off on one only out pair s so t than that the there to too up was wasn
   were weren with without
   """))
 
