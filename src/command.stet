@@ -15,6 +15,7 @@ pub type Command =
   | report
   | submit
   | give_up
+  | hint
   | notes
   | staff
   | help
@@ -37,6 +38,7 @@ pub fn parse(line: Str, evening: Evening, known: Set<Detail>) -> Command? {
     ["report"] => :report
     ["submit"] | ["submit", "report"] => :submit
     ["give", "up"] => :give_up
+    ["hint"] => :hint
     ["staff"] => :staff
     ["help"] => :help
     ["quit" | "exit"] => :quit

@@ -52,7 +52,7 @@ const help_text = """
   blame door or fan           report a pair where either would have been enough
   withdraw rum                take an act out of your report
   report, submit              read your report, or hand it in and end the game
-  notes, staff, help, give up, quit
+  notes, hint, staff, help, give up, quit
 
   Name a detail by its word in [brackets], or describe it. Staff never lie, but
   they leave things out, and not all that they saw mattered. There are several
@@ -91,6 +91,7 @@ fn Game.obey(edit self, order: Command) -> List<Text> {
     :report => @read_report()
     :submit => if @report.is_empty() { @read_report() } else { @conclude() }
     :give_up => @conclude()
+    :hint => paragraph(@hint())
     :notes => @notes()
     :staff => staff_list()
     :help => help_text.lines().map(line => "{line}")
@@ -171,6 +172,28 @@ fn Game.read_report(self) -> List<Text> {
 fn Game.conclude(edit self) -> List<Text> {
   @is_over = true
   denouement.tell(@evening, verdict.weigh(@evening, @report))
+}
+
+// Suggests a next step, and never says what's a cause.
+fn Game.hint(self) -> Text {
+  known = Detail.all.filter(detail => @known.has(detail))
+  for subject in known.reversed() {
+    if testimony.best_to_ask(@evening, subject, @known) is some(person) {
+      return "There's more to hear. Try: ask {person.title} about {subject.name}"
+    }
+  }
+
+  for act in known.filter(detail => detail.is_act() and @evening.happened(detail)) {
+    if not @trials.any(trial => trial.question.flipped == [act]) {
+      return "You've heard it all, so find out what mattered. Try: what if {act.name}"
+    }
+  }
+
+  """
+    Where undoing an act left the banquet dry, blame it. Where the story went on "even so" or "and
+    yet", another mistake may have been enough too, so try changing two acts at once. Where an
+    understudy stepped in, keep it out with "but not", since it never really happened.
+    """
 }
 
 fn Game.notes(self) -> List<Text> {

@@ -71,3 +71,44 @@ test "submitting or giving up ends the game with the verdict" {
   _ = game.say("blame table or bass")
   expect game.say(each("submit", "give up")).contains("You score 10 out of 10.") and game.is_over
 }
+
+// The names in brackets on the lines that mark an act, in the notebook's section with this heading.
+fn Game.acts_noted(edit self, heading: Str) -> List<Text> {
+  sections = @respond("notes").join("\n")
+  section =
+    sections.split_text("\n\n").first_where(part => part.starts_with(heading)) else return []
+  section.lines().filter_map(line => "{(try line.cut_text("* [").1).cut(']').0}")
+}
+
+fn Game.stays_dry(edit self, acts: Str, understudies: [Text]) -> Bool {
+  kept = if understudies.is_empty() { "" } else { " but not {understudies.join(", ")}" }
+  @say("what if {acts}{kept}").ends_with(": dry.")
+}
+
+test "a player who only reads the screen can earn full marks" (number: u64) {
+  set_time_limit(120s)
+  evening = Evening(number)
+  var game = Game(evening)
+  while game.say("hint").cut_text("Try: ").1 is some(suggestion) { _ = game.say(suggestion) }
+
+  acts = game.acts_noted("What went on")
+  understudies = game.acts_noted("What didn't")
+  var harmless_alone = List<Text>()
+  for act in acts {
+    if game.stays_dry(act, understudies) {
+      _ = game.say("blame {act}")
+      continue
+    }
+
+    for other in harmless_alone {
+      if game.stays_dry("{act} and {other}", understudies) {
+        _ = game.say("blame {act} or {other}")
+      }
+    }
+
+    harmless_alone.push(act)
+  }
+
+  expect game.say("submit").contains("has your report framed")
+  expect game.evening == evening
+}
