@@ -43,7 +43,7 @@ pub fn parse(line: Str, evening: Evening, known: Set<Detail>) -> Command? {
     ["help"] => :help
     ["quit" | "exit"] => :quit
     ["ask" | "question" | "interview" | "talk", ..] => parse_question(words[1..], evening, known)
-    ["what", "if", ..] => parse_what_if(words[2..], evening, known)
+    ["what", ..] if words.find("if") is some(at) => parse_what_if(words[at + 1..], evening, known)
     ["whatif" | "suppose" | "if", ..] => parse_what_if(words[1..], evening, known)
     ["blame" | "accuse", ..] => parse_blame(words[1..], evening, known)
     ["withdraw", ..] => :withdraw(naming.details_in(words[1..], evening, known))
@@ -55,7 +55,12 @@ pub fn parse(line: Str, evening: Evening, known: Set<Detail>) -> Command? {
 // Reads "Marta", "Marta about the door" or just "Marta door".
 fn parse_question(words: [Text], evening: Evening, known: Set<Detail>) -> Command {
   if words.first() is some(first) and Person.from_name(first) is some(person) and words.size > 1 {
-    return :ask(person, naming.detail_in(words[1..], evening, known))
+    subject = naming.detail_in(words[1..], evening, known) catch unclear {
+      if unclear.candidates.is_empty() and not words.has("about") { return :interview(person) }
+      fail unclear
+    }
+
+    return :ask(person, subject)
   }
 
   about = words.find("about")

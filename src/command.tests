@@ -7,7 +7,8 @@ expect read("NOTES") == :notes
 expect read("dance") fails Confusion.unknown_command
 
 test "questions" {
-  expect read(each("ask Marta", "marta", "talk to the porter")) == :interview(:marta)
+  expect read(each("ask Marta", "marta", "ask Marta what she saw", "talk to the porter"))
+    == :interview(:marta)
   expect read(each("ask marta about the door", "Marta, [door]?", "ask the porter about onions"))
     == :ask(:marta, :door)
   expect read(each("ask", "ask about Marta", "ask the cat")) fails Confusion.no_person
@@ -15,8 +16,14 @@ test "questions" {
 }
 
 test "what-ifs" {
-  expect read(each("what if door", "What if the door had been shut?", "suppose [door]"))
-    == :what_if(WhatIf { flipped: [:door] })
+  expect read(
+    each(
+      "what if door",
+      "What if the door had been shut?",
+      "suppose [door]",
+      "what would have happened if no door",
+    )
+  ) == :what_if(WhatIf { flipped: [:door] })
   expect read("what if measure and rum, but not splash, wave")
     == :what_if(WhatIf { flipped: [:rum, :measure], kept: [:splash, :wave] })
   expect read("what if rum but not rum") fails Confusion.flipped_and_kept

@@ -220,7 +220,7 @@ fn Game.ask_which(self, candidates: [Detail]) -> List<Text> {
     return paragraph("Which detail? Name it by its word in brackets. \"notes\" lists yours.")
   }
 
-  paragraph("Which do you mean: {prose.tags(candidates, " or ")}?")
+  paragraph("Do you mean {prose.tags(candidates, " or ")}? Ask again with the word in brackets.")
 }
 
 fn staff_list() -> List<Text> {

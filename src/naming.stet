@@ -20,12 +20,18 @@ pub fn person_in(words: [Text]) -> Person? {
   Person.all.first_where(person => words_of(person.job).all(word => words.has(word)))
 }
 
-// The words fit no detail, or fit each of `candidates` equally well.
+// The words fit no detail, or fit `candidates` too loosely or too equally to choose.
 pub data Unclear { candidates: List<Detail> }
 
 // Finds the detail that the words describe best. One that the player hasn't heard of takes a
-// closer match, and is never offered as a choice, which would give it away.
-pub fn detail_in(words: [Text], evening: Evening, known: Set<Detail>) -> Detail {
+// closer match, and is never offered as a choice, which would give it away. One stray word isn't
+// enough to go on, unless it's all that the player said.
+pub fn detail_in(
+  words: [Text],
+  evening: Evening,
+  known: Set<Detail>,
+  is_whole: Bool = true,
+) -> Detail {
   stems = stems_of(words)
   scores = Detail.all.map(detail => {
     score = likeness(stems, detail)
@@ -38,6 +44,7 @@ pub fn detail_in(words: [Text], evening: Evening, known: Set<Detail>) -> Detail 
 
   top = scores.max() else panic("there are details")
   best = Detail.all.filter(detail => top > 0 and scores[detail.fact()] == top)
+  if top < 2 and not (is_whole and stems.size == 1) { fail Unclear { candidates: best } }
   if best is [only] { return only }
 
   candidates = best.filter(detail => known.has(detail) or stems.has(stem(detail.name)))
@@ -53,7 +60,9 @@ pub fn details_in(words: [Text], evening: Evening, known: Set<Detail>) -> List<D
   )
   var named = Set<Detail>()
   for phrase in words.split_where(word => word is "and" | "or" or (is_plain_list and word == ",")) {
-    if not phrase.is_empty() { named.add(detail_in(phrase, evening, known)) }
+    if not phrase.is_empty() {
+      named.add(detail_in(phrase, evening, known, is_whole: phrase.size == words.size))
+    }
   }
 
   if named.is_empty() { fail Unclear { candidates: [] } }

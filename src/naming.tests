@@ -40,3 +40,9 @@ test "unclear words offer only details that the player knows or typed" {
   expect named("door window", [:door]) fails Unclear { candidates: [:door, :window] }
   expect named(each("", "and", "the moon was blue")) fails Unclear { candidates: [] }
 }
+
+test "a stray word never names a detail" {
+  expect named("the door was shut and locked") fails Unclear { candidates: [:kirsch] }
+  expect named("Odile had sung an aria", [:sauce]) fails Unclear { candidates: [:sauce] }
+  expect named("the onions") == [:door]
+}
