@@ -21,7 +21,10 @@ pub type Command =
   | help
   | quit
 
-// A line can also fail with `naming.Unclear`.
+// A what-if seems to wish away a detail that never happened. Flipping it would do the opposite.
+pub data AlreadySo { detail: Detail }
+
+// A line can also fail with that, or with `naming.Unclear`.
 pub table Confusion | advice: Str {
   unknown_command   | "That isn't something you can do here. Type \"help\" to see what is."
   no_person         | "Ask whom? Type \"staff\" to see who's here."
@@ -75,7 +78,14 @@ fn parse_question(words: [Text], evening: Evening, known: Set<Detail>) -> Comman
 // Reads "rum and measure", or "rum but not splash".
 fn parse_what_if(words: [Text], evening: Evening, known: Set<Detail>) -> Command {
   but = words.find("but")
-  flipped = naming.details_in(words[..but else words.size], evening, known)
+  wish = words[..but else words.size]
+  flipped = naming.details_in(wish, evening, known)
+  for detail in flipped {
+    if not evening.happened(detail) and not naming.asks_for(wish, detail) {
+      fail AlreadySo { detail }
+    }
+  }
+
   kept = if but is some(at) { naming.details_in(words[at + 1..], evening, known) } else { [] }
   if kept.any(detail => flipped.has(detail)) { fail Confusion.flipped_and_kept }
   :what_if(WhatIf { flipped, kept })

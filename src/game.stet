@@ -1,6 +1,6 @@
 // One investigation: takes each line that the player types, and returns the lines to print.
 import ./causes { Cause }
-import ./command { Command, Confusion }
+import ./command { AlreadySo, Command, Confusion }
 import ./denouement
 import ./details { Detail }
 import ./evening { Evening }
@@ -67,6 +67,7 @@ pub fn Game.respond(edit self, line: Str) -> List<Text> {
   parsed = command.parse(line, @evening, @known) catch e {
     return match e {
       Confusion(confusion) => paragraph(confusion.advice)
+      AlreadySo(already) => @set_straight(already.detail)
       Unclear(unclear) => @ask_which(unclear.candidates)
     }
   }
@@ -213,6 +214,13 @@ fn Game.notes_where(self, happened: Bool) -> List<Text> {
 fn Game.note(self, detail: Detail) -> List<Text> {
   label = "{detail.entry.time} {if detail.is_act() { "*" } else { " " }} {prose.tag(detail)}"
   paragraph(prose.clause(@evening, detail, @evening.happened(detail)), label.pad_end(22))
+}
+
+fn Game.set_straight(edit self, detail: Detail) -> List<Text> {
+  @known.add(detail)
+  paragraph(
+    "In fact, {prose.tagged(@evening, detail)}. To suppose otherwise, ask: what if {detail.name}"
+  )
 }
 
 fn Game.ask_which(self, candidates: [Detail]) -> List<Text> {

@@ -112,3 +112,11 @@ test "a player who only reads the screen can earn full marks" (number: u64) {
   expect game.say("submit").contains("has your report framed")
   expect game.evening == evening
 }
+
+test "wishing away what never happened doesn't make it happen" {
+  var game = Game(Evening(7))
+  wish = each("the window had been closed", "nobody had opened the window", "no window")
+  expect game.say("what if {wish}").starts_with("In fact, Felix left the big sash window closed")
+  expect game.say("what if {each("window", "the window had been open")}")
+    .contains("This time, Felix threw open the big sash window")
+}

@@ -69,6 +69,19 @@ pub fn details_in(words: [Text], evening: Evening, known: Set<Detail>) -> List<D
   Detail.all.filter(detail => named.has(detail))
 }
 
+// Whether the words plainly ask for the detail to happen: they're only names, or they sound like
+// its happening and deny nothing.
+pub fn asks_for(words: [Text], detail: Detail) -> Bool {
+  if words.all(word => word is "and" | "or" | "," | "the" or Detail.from_name(word) is not none) {
+    return true
+  }
+
+  if words.any(word => word is "no" | "not" | "t" | "never" | "nobody" | "without") { return false }
+  stems = stems_of(words)
+  (yes, no) = (stems_of(words_of(detail.entry.yes)), stems_of(words_of(detail.entry.no)))
+  stems.intersection(yes).size > stems.intersection(no).size
+}
+
 // A detail's name counts for two, and each other word of its description for one.
 fn likeness(stems: Set<Text>, detail: Detail) -> Int {
   name = stem(detail.name)
