@@ -6,8 +6,29 @@ expect_text() {
   grep -qF -- "$1" out || { echo "expected '$1', but got: $(tail -n 20 out)"; exit 1; }
 }
 
-printf 'ask marta\nquit\n' | "$PROGRAM" 7 > out
-expect_text 'Marta leans on her mop.'
+"$PROGRAM" 7 > out <<'END'
+ask Marta
+What if the jug hadn't been under the lamp?
+what if bass
+what if bass and table
+what if cards
+what if wine
+blame cards, wine, lamp and cloche
+blame bass or table
+submit
+END
+expect_text '=> Changing [lamp]: dry.'
+expect_text '=> Changing [bass]: still soaked.'
+expect_text '=> Changing [bass] and [table]: dry.'
+expect_text 'You score 10 out of 10.'
+
+awk 'BEGIN { printf "what if"; for (i = 0; i < 100000; i++) printf " lamp and"; print " cloche" }' > long
+"$PROGRAM" 7 < long > out
+expect_text '=> Changing [lamp] and [cloche]: dry.'
+
+awk 'BEGIN { for (i = 0; i < 10000; i++) print "what if lamp\nask ravi about alarm\nhint" }' > many
+"$PROGRAM" 7 < many > out
+expect_text 'for another day'
 
 "$PROGRAM" 18446744073709551615 < /dev/null > out
 expect_text 'evening 18446744073709551615'
