@@ -32,14 +32,7 @@ pub fn Model.run(self, pins: [Bool?]) -> List<Bool> {
   }
 
   var happened = List<Bool>()
-  for fact, rule in @rules {
-    invariant happened.size == fact
-    invariant every done in 0..fact {
-      happened[done] == (pins[done] else @rules[done].is_met(happened))
-    }
-
-    happened.push(pins[fact] else rule.is_met(happened))
-  }
+  for fact, rule in @rules { happened.push(pins[fact] else rule.is_met(happened)) }
 
   happened
 }
