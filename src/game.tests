@@ -80,30 +80,40 @@ fn Game.acts_noted(edit self, heading: Str) -> List<Text> {
   section.lines().filter_map(line => "{(try line.cut_text("* [").1).cut(']').0}")
 }
 
-fn Game.stays_dry(edit self, acts: Str, understudies: [Text]) -> Bool {
-  kept = if understudies.is_empty() { "" } else { " but not {understudies.join(", ")}" }
-  @say("what if {acts}{kept}").ends_with(": dry.")
+// If an understudy steps in, asks again with every act that never happened kept out.
+fn Game.stays_dry(edit self, acts: Str) -> Bool {
+  var tale = @say("what if {acts}")
+  if tale.contains("understudy") {
+    tale = @say("what if {acts} but not {@acts_noted("What didn't").join(", ")}")
+  }
+
+  tale.ends_with(": dry.")
 }
 
 test "a player who only reads the screen can earn full marks" (number: u64) {
   set_time_limit(120s)
+  expect_solvable(number)
+}
+
+test "that's so when an understudy appears only once both of a pair are undone" {
+  expect_solvable(1820330344)
+}
+
+fn expect_solvable(number: u64) {
   evening = Evening(number)
   var game = Game(evening)
   while game.say("hint").cut_text("Try: ").1 is some(suggestion) { _ = game.say(suggestion) }
 
   acts = game.acts_noted("What went on")
-  understudies = game.acts_noted("What didn't")
   var harmless_alone = List<Text>()
   for act in acts {
-    if game.stays_dry(act, understudies) {
+    if game.stays_dry(act) {
       _ = game.say("blame {act}")
       continue
     }
 
     for other in harmless_alone {
-      if game.stays_dry("{act} and {other}", understudies) {
-        _ = game.say("blame {act} or {other}")
-      }
+      if game.stays_dry("{act} and {other}") { _ = game.say("blame {act} or {other}") }
     }
 
     harmless_alone.push(act)
