@@ -1,6 +1,4 @@
-const some_evening = Evening(1)
-
-fn read(line: Str) -> Command? { parse(line, some_evening, Set.of(Detail.all)) }
+fn read(line: Str) -> Command? { parse(line, Evening(1), Set.of(Detail.all)) }
 
 expect read(" \t") == none
 expect read("NOTES") == :notes

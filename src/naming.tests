@@ -1,7 +1,5 @@
-const some_evening = Evening(1)
-
 fn named(phrase: Str, known: [Detail] = Detail.all) -> List<Detail> {
-  details_in(words_of(phrase), some_evening, Set.of(known))
+  details_in(words_of(phrase), Evening(1), Set.of(known))
 }
 
 expect words_of("  What if Ravi’s RUM,door?") == ["what", "if", "ravi", "s", "rum", ",", "door"]
