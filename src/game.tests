@@ -128,3 +128,15 @@ test "wishing away what never happened doesn't make it happen" {
   expect game.say("what if {each("window", "the window had been open")}")
     .contains("This time, Felix threw open the big sash window")
 }
+
+test "an act that I excuse is neither blamed nor withdrawn" {
+  var game = Game(Evening(7))
+  _ = game.say("ask Marta")
+  refusal = game.say("blame lamp, not cloche")
+  expect game.report == []
+  expect refusal.contains("\"blame lamp\"")
+
+  _ = game.say("blame lamp and cloche")
+  expect game.say("withdraw lamp, not cloche").contains("\"withdraw lamp\"")
+  expect game.report == [:alone(Detail.lamp.fact()), :alone(Detail.cloche.fact())]
+}
