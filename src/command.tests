@@ -35,3 +35,10 @@ test "findings" {
     == :blame([:either(door, fan)])
   expect read(each("blame fan or fan", "blame fan or door or rum")) fails Confusion.not_a_pair
 }
+
+test "any act can be blamed or withdrawn in the words that the game prints for it" {
+  for act in Detail.all.filter(detail => detail.is_act()) {
+    expect read("blame {act.entry.yes}") == :blame([:alone(act.fact())])
+    expect read("withdraw {act.entry.yes}") == :withdraw([act])
+  }
+}

@@ -140,3 +140,46 @@ test "an act that I excuse is neither blamed nor withdrawn" {
   expect game.say("withdraw lamp, not cloche").contains("\"withdraw lamp\"")
   expect game.report == [:alone(Detail.lamp.fact()), :alone(Detail.cloche.fact())]
 }
+
+// Ways to pick out act A, and to let act B off.
+const excuses: List<Str> = [
+  "A, not B",
+  "A and not the B",
+  "not B, A",
+  "A but not B",
+  "A or not B",
+  "A and never B",
+  "A, no B",
+  "A, it wasn't B",
+  "A and it wasn’t B",
+  "A and B didnt matter",
+  "A, without B",
+  "A and nothing to do with B",
+  "A and all but B",
+  "A and everything except B",
+  "A and the rest, apart from B",
+  "A and anything other than B",
+  "A instead of B",
+  "A rather than B",
+  "A, excluding B",
+  "A and leave out B",
+  "A and keep B",
+  "A and B is innocent",
+]
+
+test "however I excuse an act, the report stays as it was" (by_name: Bool, picks: (Size, Size)) {
+  var game = well_informed()
+  acts = Detail.all.filter(detail => detail.is_act() and game.evening.happened(detail))
+  (chosen, excused) = (acts[picks.0 % acts.size], acts[picks.1 % acts.size])
+  wording = if by_name { "{excused.name}" } else { excused.entry.yes }
+  for verb in ["blame", "withdraw"] {
+    report = game.report
+    for excuse in excuses {
+      line = "{verb} {excuse.replace("A", chosen.name).replace("B", wording)}"
+      _ = game.say(line)
+      expect (line, game.report) == (line, report)
+    }
+
+    _ = game.say("blame {chosen.name} and {excused.name}")
+  }
+}
