@@ -25,11 +25,13 @@ pub type Command =
 pub data AlreadySo { detail: Detail }
 
 // A line can also fail with that, or with `naming.Unclear`.
-pub table Confusion | advice: Str {
-  unknown_command   | "That isn't something you can do here. Type \"help\" to see what is."
-  no_person         | "Ask whom? Type \"staff\" to see who's here."
-  flipped_and_kept  | "A detail can't both change and stay as it was."
-  not_a_pair        | "A pair is two different acts, as in \"blame door or fan\"."
+pub table Confusion   | advice: Str {
+  unknown_command     | "That isn't something you can do here. Type \"help\" to see what is."
+  no_person           | "Ask whom? Type \"staff\" to see who's here."
+  flipped_and_kept    | "A detail can't both change and stay as it was."
+  not_a_pair          | "A pair is two different acts, as in \"blame door or fan\"."
+  excused_in_blame    | "Name only the acts to blame, as in \"blame lamp\". Your report is as it was."
+  excused_in_withdraw | "Name only the acts to take out, as in \"withdraw lamp\". Your report is as it was."
 }
 
 // Returns none for a line with no words.
@@ -49,7 +51,7 @@ pub fn parse(line: Str, evening: Evening, known: Set<Detail>) -> Command? {
     ["what", ..] if words.find("if") is some(at) => parse_what_if(words[at + 1..], evening, known)
     ["whatif" | "suppose" | "if", ..] => parse_what_if(words[1..], evening, known)
     ["blame" | "accuse", ..] => parse_blame(words[1..], evening, known)
-    ["withdraw", ..] => :withdraw(naming.details_in(words[1..], evening, known))
+    ["withdraw", ..] => parse_withdraw(words[1..], evening, known)
     [first, ..] if Person.from_name(first) is not none => parse_question(words, evening, known)
     else => fail Confusion.unknown_command
   }
@@ -93,6 +95,7 @@ fn parse_what_if(words: [Text], evening: Evening, known: Set<Detail>) -> Command
 
 // "lamp and cloche" are a cause each, but "bass or table" is one pair.
 fn parse_blame(words: [Text], evening: Evening, known: Set<Detail>) -> Command {
+  if naming.denies_or_excepts(words) { fail Confusion.excused_in_blame }
   acts = naming.details_in(words, evening, known).map(act => act.fact())
   if not words.any(word => word is "or" | "either" | "pair") {
     return :blame(acts.map(act => Cause.alone(act)))
@@ -100,4 +103,9 @@ fn parse_blame(words: [Text], evening: Evening, known: Set<Detail>) -> Command {
 
   [first, second] = acts else fail Confusion.not_a_pair
   :blame([:either(first, second)])
+}
+
+fn parse_withdraw(words: [Text], evening: Evening, known: Set<Detail>) -> Command {
+  if naming.denies_or_excepts(words) { fail Confusion.excused_in_withdraw }
+  :withdraw(naming.details_in(words, evening, known))
 }

@@ -82,6 +82,26 @@ pub fn asks_for(words: [Text], detail: Detail) -> Bool {
   stems.intersection(yes).size > stems.intersection(no).size
 }
 
+// The "t" is what "hadn't" ends with, once it's split into words.
+pub const denials: Set<Text> = Set.of(words_of("""
+  no not t never nobody noone none nothing nowhere neither nor without instead cannot arent couldnt
+  didnt doesnt dont hadnt hasnt havent isnt wasnt werent wouldnt
+  """))
+
+const exceptions: List<Str> = [
+  "but", "except", "excepting", "excepted", "exception", "exclude", "excluding", "excluded",
+  "apart", "aside", "besides", "barring", "minus", "save", "unless", "rather than", "other than",
+  "opposed to", "leave out", "spare the", "keep", "ignore", "ignoring", "omit", "skip", "excuse",
+  "forgive", "innocent", "blameless",
+]
+
+pub fn denies_or_excepts(words: [Text]) -> Bool {
+  // Playing on "without a break" is itself an act.
+  text = " {words.join(" ")} ".replace(" without a break ", " ")
+  text.words().any(word => denials.has(word))
+    or exceptions.any(exception => text.contains(" {exception} "))
+}
+
 // A detail's name counts for two, and each other word of its description for one.
 fn likeness(stems: Set<Text>, detail: Detail) -> Int {
   name = stem(detail.name)
