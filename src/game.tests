@@ -183,3 +183,12 @@ test "however I excuse an act, the report stays as it was" (by_name: Bool, picks
     _ = game.say("blame {chosen.name} and {excused.name}")
   }
 }
+
+test "a plain but doesn't keep a detail" {
+  var game = Game(Evening(7))
+  refusal = game.say("what if no lamp but the window was open")
+  expect game.trials == []
+  expect refusal.contains("but not")
+  expect game.say("what if bass and table but not wave")
+    .ends_with("=> Changing [bass] and [table] but not [wave]: dry.")
+}
