@@ -42,3 +42,18 @@ test "any act can be blamed or withdrawn in the words that the game prints for i
     expect read("withdraw {act.entry.yes}") == :withdraw([act])
   }
 }
+
+test "a detail is kept after but not, and after no other but" {
+  (evening, known) = (Evening(1), Set.of(Detail.all))
+  start = each("what if rain", "what if rain but not wind")
+  for detail in Detail.all[2..] {
+    expect parse("{start} but not {detail.name}", evening, known) is some(:what_if(question))
+      and question.flipped == [:rain]
+      and question.kept == if start.ends_with("wind") { [:wind, detail] } else { [detail] }
+
+    for wording in ["{detail.name}", "no {detail.name}", detail.entry.yes, detail.entry.no] {
+      if wording.starts_with("not ") { continue }
+      expect parse("{start} but {wording}", evening, known) fails Confusion(_)
+    }
+  }
+}
