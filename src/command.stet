@@ -29,6 +29,7 @@ pub table Confusion   | advice: Str {
   unknown_command     | "That isn't something you can do here. Type \"help\" to see what is."
   no_person           | "Ask whom? Type \"staff\" to see who's here."
   flipped_and_kept    | "A detail can't both change and stay as it was."
+  stray_but           | "Only \"but not\" keeps a detail, as in \"what if rum but not splash\". To change both, use \"and\"."
   not_a_pair          | "A pair is two different acts, as in \"blame door or fan\"."
   excused_in_blame    | "Name only the acts to blame, as in \"blame lamp\". Your report is as it was."
   excused_in_withdraw | "Name only the acts to take out, as in \"withdraw lamp\". Your report is as it was."
@@ -79,8 +80,10 @@ fn parse_question(words: [Text], evening: Evening, known: Set<Detail>) -> Comman
 
 // Reads "rum and measure", or "rum but not splash".
 fn parse_what_if(words: [Text], evening: Evening, known: Set<Detail>) -> Command {
-  but = words.find("but")
-  wish = words[..but else words.size]
+  parts = words.split_where(word => word == "but")
+  if parts[1..].any(part => part is not ["not", ..]) { fail Confusion.stray_but }
+
+  wish = parts[0]
   flipped = naming.details_in(wish, evening, known)
   for detail in flipped {
     if not evening.happened(detail) and not naming.asks_for(wish, detail) {
@@ -88,7 +91,7 @@ fn parse_what_if(words: [Text], evening: Evening, known: Set<Detail>) -> Command
     }
   }
 
-  kept = if but is some(at) { naming.details_in(words[at + 1..], evening, known) } else { [] }
+  kept = parts[1..].flat_map(part => naming.details_in(part[1..], evening, known))
   if kept.any(detail => flipped.has(detail)) { fail Confusion.flipped_and_kept }
   :what_if(WhatIf { flipped, kept })
 }

@@ -25,7 +25,11 @@ test "what-ifs" {
   expect read("what if measure and rum, but not splash, wave")
     == :what_if(WhatIf { flipped: [:rum, :measure], kept: [:splash, :wave] })
   expect read("what if rum but not rum") fails Confusion.flipped_and_kept
-  expect read(each("what if", "what if but rum", "what if rum but")) fails naming.Unclear { .. }
+  expect read(each("what if", "what if but not rum", "what if rum but not")) fails naming.Unclear {
+    ..,
+  }
+
+  expect read(each("what if but rum", "what if rum but")) fails Confusion.stray_but
 }
 
 test "findings" {
