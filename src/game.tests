@@ -192,3 +192,15 @@ test "a plain but doesn't keep a detail" {
   expect game.say("what if bass and table but not wave")
     .ends_with("=> Changing [bass] and [table] but not [wave]: dry.")
 }
+
+test "a question about the cloche or the blaze doesn't change the dessert or the garlands" {
+  (number, line) = each(
+    (7, "what if the dessert hadn't been covered?"),
+    (0, "what if the garlands hadn't caught fire?"),
+  )
+  var game = Game(Evening(u64(number)))
+  notes = game.say("notes")
+  reply = game.say(line)
+  expect game.trials == []
+  expect reply.starts_with("Do you mean") and game.say("notes") == notes
+}
