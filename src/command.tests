@@ -1,3 +1,5 @@
+import ./prose
+
 fn read(line: Str) -> Command? { parse(line, Evening(1), Set.of(Detail.all)) }
 
 expect read(" \t") == none
@@ -58,6 +60,46 @@ test "a detail is kept after but not, and after no other but" {
     for wording in ["{detail.name}", "no {detail.name}", detail.entry.yes, detail.entry.no] {
       if wording.starts_with("not ") { continue }
       expect parse("{start} but {wording}", evening, known) fails Confusion(_)
+    }
+  }
+}
+
+// What the question changes with no more ado, if anything.
+fn changed_at_once(question: Str, evening: Evening) -> List<Detail> {
+  order = parse("what if {question}", evening, Set.of(Detail.all)) catch _ { return [] }
+  if order is some(:what_if(asked)) { asked.flipped } else { [] }
+}
+
+test "a word that isn't the detail's own keeps a what-if from running" {
+  evening = Evening(7)
+  stray = each("watered", "almost", "on", "off", "up", "down", "out", "onions", "Odile", "Felix")
+  for detail in Detail.all {
+    (yes, no) = (prose.clause(evening, detail, true), prose.clause(evening, detail, false))
+    if naming.words_of("{yes} {no}").has(stray.lower_ascii()) { continue }
+    for wording in ["the {detail.name} had been", yes, no] {
+      expect (wording, changed_at_once("{wording} {stray}", evening)) == (wording, [])
+    }
+  }
+}
+
+// The longer words of grammar that the descriptions use.
+const grammar = """
+  about anybody could from have instead into just never nobody nothing nowhere only than there with
+  without
+  """
+
+test "a word from one detail's descriptions never changes another that they mention" {
+  evening = Evening(7)
+  for detail in Detail.all {
+    words = Set.of(naming.words_of("{detail.entry.yes} {detail.entry.no}"))
+    for other in Detail.all.filter(each => each != detail and words.has(each.name)) {
+      for word in words {
+        is_shared = "{other.name} {other.entry.yes} {other.entry.no}".contains(word.first_bytes(4))
+        if word.size <= 3 or is_shared or grammar.words().has(word) { continue }
+        question =
+          "the {other.name} {if evening.happened(other) { "hadn't" } else { "had" }} been {word}"
+        expect (question, changed_at_once(question, evening).has(other)) == (question, false)
+      }
     }
   }
 }
