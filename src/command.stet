@@ -5,11 +5,15 @@ import ./evening { Evening }
 import ./naming
 import ./staff { Person }
 import ./story { WhatIf }
+import ./wording { Mention }
 
 pub type Command =
   | interview(Person)
   | ask(Person, Detail)
   | what_if(WhatIf)
+  | guess(WhatIf)  // What the player may have meant by a what-if that their words don't settle.
+  | yes
+  | no
   | blame(List<Cause>)
   | withdraw(List<Detail>)
   | report
@@ -40,6 +44,8 @@ pub fn parse(line: Str, evening: Evening, known: Set<Detail>) -> Command? {
   words = naming.words_of(line)
   match words {
     [] => none
+    ["yes" | "y"] => :yes
+    ["no"] => :no
     ["notes" | "notebook"] => :notes
     ["report"] => :report
     ["submit"] | ["submit", "report"] => :submit
@@ -83,17 +89,24 @@ fn parse_what_if(words: [Text], evening: Evening, known: Set<Detail>) -> Command
   parts = words.split_where(word => word == "but")
   if parts[1..].any(part => part is not ["not", ..]) { fail Confusion.stray_but }
 
-  wish = parts[0]
-  flipped = naming.details_in(wish, evening, known)
-  for detail in flipped {
-    if not evening.happened(detail) and not naming.asks_for(wish, detail) {
+  changes = wording.mentions_in(parts[0], evening, known)
+  keeps = parts[1..].flat_map(part => wording.mentions_in(part[1..], evening, known))
+  question = WhatIf { flipped: details_of(changes), kept: details_of(keeps) }
+  if question.kept.any(detail => question.flipped.has(detail)) { fail Confusion.flipped_and_kept }
+  if not (changes + keeps).all(mention => mention.is_settled) { return :guess(question) }
+
+  for detail in question.flipped {
+    if not evening.happened(detail) and not naming.asks_for(parts[0], detail) {
       fail AlreadySo { detail }
     }
   }
 
-  kept = parts[1..].flat_map(part => naming.details_in(part[1..], evening, known))
-  if kept.any(detail => flipped.has(detail)) { fail Confusion.flipped_and_kept }
-  :what_if(WhatIf { flipped, kept })
+  :what_if(question)
+}
+
+// In the order of time.
+fn details_of(mentions: [Mention]) -> List<Detail> {
+  Detail.all.filter(detail => mentions.any(mention => mention.detail == detail))
 }
 
 // "lamp and cloche" are a cause each, but "bass or table" is one pair.

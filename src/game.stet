@@ -18,6 +18,7 @@ pub type Game {
   known: Set<Detail>,  // The notebook, which looks up what happened in the evening.
   trials: List<Trial> = [],
   report: List<Cause> = [],  // No act is in two findings.
+  offered: WhatIf? = none,   // A guess that was just read back, and is waiting for a "yes".
 }
 
 // A what-if that the player has asked, and how it ended.
@@ -64,6 +65,9 @@ pub fn Game.respond(edit self, line: Str) -> List<Text> {
   // Nothing that the player types alters the real evening.
   claim identical(@evening, old @evening)
 
+  if line.is_blank() { return [] }
+
+  offered = @offered.take()
   parsed = command.parse(line, @evening, @known) catch e {
     return match e {
       Confusion(confusion) => paragraph(confusion.advice)
@@ -72,18 +76,21 @@ pub fn Game.respond(edit self, line: Str) -> List<Text> {
     }
   }
 
-  if parsed is some(order) { @obey(order) } else { [] }
+  if parsed is some(order) { @obey(order, offered) } else { [] }
 }
 
 pub fn Game.farewell(self) -> List<Text> {
   paragraph("You leave the mystery of evening {@evening.number} for another day.")
 }
 
-fn Game.obey(edit self, order: Command) -> List<Text> {
+fn Game.obey(edit self, order: Command, offered: WhatIf?) -> List<Text> {
   match order {
     :interview(person) => @interview(person)
     :ask(person, subject) => @ask(person, subject)
     :what_if(question) => @what_if(question)
+    :guess(question) => @read_back(question)
+    :yes => if offered is some(question) { @what_if(question) } else { paragraph(nothing_waiting) }
+    :no => paragraph(if offered is none { nothing_waiting } else { guess_dropped })
     :blame(findings) => @blame(findings)
     :withdraw(acts) => {
       @withdraw(acts.map(act => act.fact()))
@@ -127,9 +134,29 @@ fn Game.what_if(edit self, question: WhatIf) -> List<Text> {
   lines + trial.summary()
 }
 
+fn Game.read_back(edit self, question: WhatIf) -> List<Text> {
+  @offered = question
+  changes = question.flipped.map(detail => {
+    "{prose.clause(@evening, detail, not @evening.happened(detail))} {prose.tag(detail)}"
+  })
+
+  paragraph(
+    "Do you mean: what if {changes.join(" and ")}{but_not(question.kept)}? Type \"yes\" to hear it."
+  )
+}
+
+const nothing_waiting = "There's no question waiting for a yes or a no."
+
+const guess_dropped = """
+  Then name each detail by its word in brackets, as in "what if rum". "notes" lists yours.
+  """
+
+fn but_not(kept: [Detail]) -> Text {
+  if kept.is_empty() { "" } else { " but not {prose.tags(kept, " or ")}" }
+}
+
 fn Trial.summary(self) -> List<Text> {
-  var named = prose.tags(@question.flipped, " and ")
-  if not @question.kept.is_empty() { named.add(" but not {prose.tags(@question.kept, " or ")}") }
+  named = prose.tags(@question.flipped, " and ") + but_not(@question.kept)
   paragraph("Changing {named}: {if @is_soaked { "still soaked" } else { "dry" }}.", "=> ")
 }
 

@@ -204,3 +204,42 @@ test "a question about the cloche or the blaze doesn't change the dessert or the
   expect game.trials == []
   expect reply.starts_with("Do you mean") and game.say("notes") == notes
 }
+
+fn fresh_reply(line: Str, number: u64 = 7) -> Text {
+  var game = Game(Evening(number))
+  game.say(line)
+}
+
+const watered = "what if the wine had been watered?"
+
+test "a guess is read back, and a yes runs it once" {
+  var game = Game(Evening(7))
+  expect game.say(watered)
+    == `Do you mean: what if Ravi poured the wine by the measure [wine]? Type "yes" to hear it.`
+  expect game.say("") == "" and game.say(" \t") == ""
+
+  tale = game.say(each("yes", "Y"))
+  expect tale == fresh_reply("what if wine") and tale.ends_with("=> Changing [wine]: dry.")
+  expect game.say("yes") == nothing_waiting and game.say("no") == nothing_waiting
+}
+
+test "any other line drops a guess, which leaves nothing in the notes" {
+  var game = Game(Evening(7))
+  notes = game.say("notes")
+  _ = game.say(watered)
+  line = each("no", "staff", "dance", "?", "yes and no", "what if rum but splash", "what if moon")
+  expect game.say(line) == if line == "no" { guess_dropped } else { fresh_reply(line) }
+  expect game.say("yes") == nothing_waiting and game.say("notes") == notes
+}
+
+test "a read-back gives each detail the other way, and those that are kept" {
+  var game = Game(Evening(7))
+  _ = game.say(watered)
+  expect game.say("what if the lamp was hot and it rained hard, but not wave or splash")
+    == """
+      Do you mean: what if the rain set in for the night [rain] and Benno kept the dessert's jug away
+      from the lamp [lamp] but not [splash] or [wave]? Type "yes" to hear it.
+      """.replace("\n", " ")
+  expect game.say("yes") == fresh_reply("what if rain and lamp but not splash or wave")
+  expect game.say("what if bass but not the silly wave").starts_with("Do you mean: what if")
+}

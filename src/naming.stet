@@ -54,19 +54,25 @@ pub fn detail_in(
 
 // Finds each of the details in a phrase such as "the door and the fan", in the order of time.
 pub fn details_in(words: [Text], evening: Evening, known: Set<Detail>) -> List<Detail> {
+  var named = Set<Detail>()
+  for phrase in phrases_in(words) {
+    named.add(detail_in(phrase, evening, known, is_whole: phrase.size == words.size))
+  }
+
+  Detail.all.filter(detail => named.has(detail))
+}
+
+// Splits the words into a phrase for each detail.
+pub fn phrases_in(words: [Text]) -> List<[Text]> {
   // In a sentence, a comma seldom begins another detail.
   is_plain_list = words.all(
     word => word is "and" | "or" or filler.has(word) or Detail.from_name(word) is not none
   )
-  var named = Set<Detail>()
-  for phrase in words.split_where(word => word is "and" | "or" or (is_plain_list and word == ",")) {
-    if not phrase.is_empty() {
-      named.add(detail_in(phrase, evening, known, is_whole: phrase.size == words.size))
-    }
-  }
-
-  if named.is_empty() { fail Unclear { candidates: [] } }
-  Detail.all.filter(detail => named.has(detail))
+  phrases = words
+    .split_where(word => word is "and" | "or" or (is_plain_list and word == ","))
+    .filter(phrase => not phrase.is_empty())
+  if phrases.is_empty() { fail Unclear { candidates: [] } }
+  phrases
 }
 
 // Whether the words plainly ask for the detail to happen: they're only names, or they sound like
@@ -123,7 +129,7 @@ fn stems_of(words: [Text]) -> Set<Text> {
 }
 
 // Just enough to match "prop" with "propped", and "oven" with "ovens".
-fn stem(word: Str) -> Text {
+pub fn stem(word: Str) -> Text {
   var root = "{word}"
   for ending in ["ing", "ed", "s", "e"] {
     if root.strip_suffix(ending) is some(rest) and rest.size >= 3 { root = "{rest}" }

@@ -1,0 +1,16 @@
+test "a word's ending makes no difference" {
+  forms = each(
+    "rain rains rained raining rainy rainier",
+    "tidy tidies tidied tidying",
+    "prop props propped propping",
+    "use uses used using",
+    "take takes taken taking",
+    "generous generously",
+    "wide wider widest",
+    "flambé flambe",
+  )
+  expect roots_of(words_of(forms)).size == 1
+}
+
+// No two names have the same root.
+expect names.size == Detail.all.size
