@@ -243,3 +243,27 @@ test "a read-back gives each detail the other way, and those that are kept" {
   expect game.say("yes") == fresh_reply("what if rain and lamp but not splash or wave")
   expect game.say("what if bass but not the silly wave").starts_with("Do you mean: what if")
 }
+
+test "asking for what was already so gets the facts, either way round" {
+  expect fresh_reply("what if the jug had been under the lamp?")
+    == "In fact, Benno stood the dessert's jug under the heat lamp [lamp]. To suppose otherwise, ask: what if lamp"
+  expect fresh_reply("what if the door had been propped open?")
+    .starts_with("In fact, Marta propped")
+  expect fresh_reply("what if no window").starts_with("In fact, Felix left")
+}
+
+test "a plain question runs at once, just as its name would" {
+  (number, question, name) = each(
+    (7, "it had rained?", "rain"),
+    (2, "there had been a draught?", "draught"),
+    (0, "there had been an extra table?", "table"),
+    (7, "the jug hadn't been under the lamp?", "lamp"),
+    (7, "no lamp", "lamp"),
+    (7, "the door had been shut?", "door"),
+  )
+  tale = fresh_reply("what if {question}", u64(number))
+  expect tale == fresh_reply("what if {name}", u64(number))
+  expect tale.ends_with(
+    "=> Changing [{name}]: {if name == "lamp" { "dry" } else { "still soaked" }}."
+  )
+}
