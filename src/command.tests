@@ -103,3 +103,45 @@ test "a word from one detail's descriptions never changes another that they ment
     }
   }
 }
+
+// Each wish is a detail, and whether it's to happen. They're in the order of time.
+fn expect_granted(question: Str, wishes: [(Detail, Bool)], evening: Evening) {
+  if wishes.first_where(((detail, happens)) => evening.happened(detail) == happens)
+      is some((real, _)) {
+    expect parse("what if {question}", evening, Set()) fails AlreadySo { detail: real }
+  } else {
+    expect (question, changed_at_once(question, evening)) == (question, wishes.map(wish => wish.0))
+  }
+}
+
+test "each detail goes just the way that it's described" {
+  evening = Evening(u64(each(0, 2, 7)))
+  for detail in Detail.all {
+    expect changed_at_once(detail.name, evening) == [detail]
+    expect_granted("no {detail.name}", [(detail, false)], evening)
+    expect_granted(detail.entry.yes, [(detail, true)], evening)
+    expect_granted(detail.entry.no, [(detail, false)], evening)
+    for happens in [true, false] {
+      expect_granted(prose.clause(evening, detail, happens), [(detail, happens)], evening)
+    }
+  }
+}
+
+test "so does each of two details" (pairs: List<((Detail, Bool), (Detail, Bool))>) {
+  evening = Evening(7)
+  for (first, second) in pairs {
+    if first.0 == second.0 { continue }
+    clauses = [first, second].map(((detail, happens)) => prose.clause(evening, detail, happens))
+    expect_granted(clauses.join(" and "), [first, second].sorted_by(wish => wish.0.fact()), evening)
+  }
+}
+
+test "a description that's denied never comes true" {
+  evening = Evening(u64(each(0, 2, 7)))
+  for detail in Detail.all {
+    change = prose.clause(evening, detail, not evening.happened(detail))
+    for denial in ["not", "never", "it wasn't so that", "it hadnt been that"] {
+      expect (change, changed_at_once("{denial} {change}", evening)) == (change, [])
+    }
+  }
+}
