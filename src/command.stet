@@ -5,7 +5,7 @@ import ./evening { Evening }
 import ./naming
 import ./staff { Person }
 import ./story { WhatIf }
-import ./wording { Mention }
+import ./wording { Wish }
 
 pub type Command =
   | interview(Person)
@@ -25,7 +25,7 @@ pub type Command =
   | help
   | quit
 
-// A what-if seems to wish away a detail that never happened. Flipping it would do the opposite.
+// A what-if asks for a detail to go the way that it really went. Flipping it would do the opposite.
 pub data AlreadySo { detail: Detail }
 
 // A line can also fail with that, or with `naming.Unclear`.
@@ -89,24 +89,28 @@ fn parse_what_if(words: [Text], evening: Evening, known: Set<Detail>) -> Command
   parts = words.split_where(word => word == "but")
   if parts[1..].any(part => part is not ["not", ..]) { fail Confusion.stray_but }
 
-  changes = wording.mentions_in(parts[0], evening, known)
-  keeps = parts[1..].flat_map(part => wording.mentions_in(part[1..], evening, known))
+  changes = wording.changes_in(parts[0], evening, known)
+  keeps = parts[1..].flat_map(part => wording.keeps_in(part[1..], evening, known))
+  decide_what_if(changes, keeps, evening)
+}
+
+fn decide_what_if(changes: [Wish], keeps: [Wish], evening: Evening) -> Command {
   question = WhatIf { flipped: details_of(changes), kept: details_of(keeps) }
   if question.kept.any(detail => question.flipped.has(detail)) { fail Confusion.flipped_and_kept }
-  if not (changes + keeps).all(mention => mention.is_settled) { return :guess(question) }
+  if changes.any(wish => wish.happens is none) or keeps.any(wish => wish.happens is none) {
+    return :guess(question)
+  }
 
   for detail in question.flipped {
-    if not evening.happened(detail) and not naming.asks_for(parts[0], detail) {
-      fail AlreadySo { detail }
-    }
+    if changes.has(Wish { detail, happens: evening.happened(detail) }) { fail AlreadySo { detail } }
   }
 
   :what_if(question)
 }
 
 // In the order of time.
-fn details_of(mentions: [Mention]) -> List<Detail> {
-  Detail.all.filter(detail => mentions.any(mention => mention.detail == detail))
+fn details_of(wishes: [Wish]) -> List<Detail> {
+  Detail.all.filter(detail => wishes.any(wish => wish.detail == detail))
 }
 
 // "lamp and cloche" are a cause each, but "bass or table" is one pair.

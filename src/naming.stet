@@ -75,19 +75,6 @@ pub fn phrases_in(words: [Text]) -> List<[Text]> {
   phrases
 }
 
-// Whether the words plainly ask for the detail to happen: they're only names, or they sound like
-// its happening and deny nothing.
-pub fn asks_for(words: [Text], detail: Detail) -> Bool {
-  if words.all(word => word is "and" | "or" | "," | "the" or Detail.from_name(word) is not none) {
-    return true
-  }
-
-  if words.any(word => word is "no" | "not" | "t" | "never" | "nobody" | "without") { return false }
-  stems = stems_of(words)
-  (yes, no) = (stems_of(words_of(detail.entry.yes)), stems_of(words_of(detail.entry.no)))
-  stems.intersection(yes).size > stems.intersection(no).size
-}
-
 // The "t" is what "hadn't" ends with, once it's split into words.
 pub const denials: Set<Text> = Set.of(words_of("""
   no not t never nobody noone none nothing nowhere neither nor without instead cannot arent couldnt

@@ -4,14 +4,45 @@ import ./evening { Evening }
 import ./naming { denials, words_of }
 import ./staff { Person }
 
-// What one phrase is about. The detail is only a best guess unless the words settle it.
-pub data Mention { detail: Detail, is_settled: Bool }
+// What one phrase asks of a detail. Unless the words settle both the detail and its way, `happens`
+// is none, and the detail is a best guess.
+pub data Wish { detail: Detail, happens: Bool? }
 
-// Fails with `naming.Unclear` if a phrase has no best guess.
-pub fn mentions_in(words: [Text], evening: Evening, known: Set<Detail>) -> List<Mention> {
-  phrases = naming.phrases_in(words)
-  phrases.map(phrase => identify(phrase, evening, known, is_whole: phrase.size == words.size))
+// Reads the words before any "but not". Fails with `naming.Unclear` if a phrase has no best guess.
+pub fn changes_in(words: [Text], evening: Evening, known: Set<Detail>) -> List<Wish> {
+  is_only_names =
+    words.all(word => word is "and" | "or" | "," | "the" or Detail.from_name(word) is not none)
+  naming.phrases_in(words).map(phrase => {
+    Mention { detail, is_settled } = identify(phrase, evening, known, phrase.size == words.size)
+    if not is_settled { return Wish { detail, happens: none } }
+    if is_only_names {
+      return Wish { detail, happens: not evening.happened(detail) }
+    }
+
+    Wish { detail, happens: way_of(phrase, detail) }
+  })
 }
+
+// Reads the words after a "but not", in the same way.
+pub fn keeps_in(words: [Text], evening: Evening, known: Set<Detail>) -> List<Wish> {
+  var wishes = List<Wish>()
+  for index, said in naming.phrases_in(words) {
+    phrase = if index > 0 and said is ["not", ..] { said[1..] } else { said }
+    Mention { detail, is_settled } = identify(phrase, evening, known, phrase.size == words.size)
+    real = evening.happened(detail)
+
+    // "But not the door open" doesn't ask to keep an open door. And in "but not wave, and it had
+    // rained", the "not" may not reach the rain.
+    is_doubtful = phrase.any(word => denials.has(word))
+      or (way_of(phrase, detail) is some(way) and (way == real or index > 0))
+    wishes.push(Wish { detail, happens: if is_settled and not is_doubtful { real } else { none } })
+  }
+
+  wishes
+}
+
+// The detail that a phrase is about, which is only a best guess unless the words settle it.
+data Mention { detail: Detail, is_settled: Bool }
 
 fn identify(phrase: [Text], evening: Evening, known: Set<Detail>, is_whole: Bool) -> Mention {
   roots = roots_of(phrase)
@@ -35,23 +66,85 @@ fn identify(phrase: [Text], evening: Evening, known: Set<Detail>, is_whole: Bool
 // The details that every one of the roots could have come from.
 fn owners(roots: Set<Text>, evening: Evening) -> List<Detail> {
   Detail.all.filter(detail => {
-    roots.all(word => vocabularies[detail.fact()].has(word) or evening.doer(detail)?.name == word)
+    roots.all(word => leanings[detail.fact()].has(word) or evening.doer(detail)?.name == word)
   })
 }
 
 const names: Map<Text, Detail> = Map.of(Detail.all, detail => (root(detail.name), detail))
 
-const vocabularies: List<Set<Text>> = Detail.all.map(detail => {
-  roots_of(words_of("{detail.name} {detail.entry.yes} {detail.entry.no}"))
+// Whether the phrase asks for the detail to happen. All of its words that lean have to agree.
+fn way_of(phrase: [Text], detail: Detail) -> Bool? {
+  denial_count = phrase.count(word => denials.has(word))
+  if denial_count > 1 { return none }
+
+  terms = terms_of(phrase)
+
+  // In "it had rained" or "no lamp", the name stands for the detail's happening.
+  is_by_name = terms is [only] and only.root == root(detail.name)
+  if is_by_name and not is_clause(phrase) { return none }
+
+  var ways = Set<Bool>(), is_denial_read = denial_count == 0
+  for term in terms {
+    leaning = if is_by_name { 1 } else { leanings[detail.fact()].get(term.root) else continue }
+    if leaning == 0 { continue }
+    ways.add((leaning > 0) != term.is_denied)
+    if term.is_denied { is_denial_read = true }
+  }
+
+  if is_denial_read and ways.keys() is [way] { way } else { none }
+}
+
+// Whether the phrase says something, rather than only pointing to a thing.
+fn is_clause(phrase: [Text]) -> Bool {
+  phrase.any(
+    word => clause_words.has(word) or denials.has(word) or Person.from_name(word) is not none
+  )
+}
+
+// Each detail's words, by their roots. One leans above 0 if it speaks for the detail's happening,
+// as "open" does for the door, and below 0 if it speaks against, as "shut" does. "Extra" speaks for
+// the table, because the other description only has it in "without an extra table".
+const leanings: List<Map<Text, Int>> = Detail.all.map(detail => {
+  var leaning = Map.of(terms_of(words_of(detail.entry.yes)), term => (term.root, term.sign()))
+  leaning[root(detail.name)] = 1
+  for word, sign in Map.of(terms_of(words_of(detail.entry.no)), term => (term.root, term.sign())) {
+    leaning.get_or_insert(word, 0) -= sign
+  }
+
+  leaning
 })
 
-// Unlike the filler that a guess skips, these can't tell one detail or one way from another.
-const small_words: Set<Text> = Set.of(words_of("""
-  , a about an any anybody anyone anything are aren as at be been being by could couldn d did didn do
-  does doesn don ever for from had hadn has hasn have haven he her him his i in into is isn it its just
-  my of only our s she so some somebody someone than that the their them there these they this those
-  to ve was wasn we were weren with would wouldn you
+// A word that carries meaning.
+data Term { root: Text, is_denied: Bool }
+
+fn Term.sign(self) -> Int {
+  if @is_denied { -1 } else { 1 }
+}
+
+// A denial covers all of its clause. A new one begins at a comma, "without", "instead" or "than".
+fn terms_of(words: [Text]) -> List<Term> {
+  var terms = List<Term>(), start = 0
+  for end in 1..=words.size {
+    if end < words.size and words[end] is not "," | "without" | "instead" | "than" { continue }
+    clause = words[start..end]
+    is_denied = clause.any(word => denials.has(word))
+    terms.append(roots_of(clause).map(word => Term { root: word, is_denied }))
+    start = end
+  }
+
+  terms
+}
+
+const clause_words: Set<Text> = Set.of(words_of("""
+  anybody anyone are aren be been could couldn d did didn do does doesn don had hadn has hasn have
+  haven he i is isn it she somebody someone there they ve was wasn we were weren would wouldn you
   """))
+
+// Unlike the filler that a guess skips, these can't tell one detail or one way from another.
+const small_words: Set<Text> = clause_words.union(Set.of(words_of("""
+  , a about an any anything as at being by ever for from her him his in into its just my of only our s
+  so some than that the their them these this those to with
+  """)))
 
 const particles: Set<Text> = Set.of(words_of("on off up down"))
 
