@@ -145,3 +145,65 @@ test "a description that's denied never comes true" {
     }
   }
 }
+
+test "everyday questions are settled" {
+  evening = Evening(u64(each(0, 7)))
+  cases: List<(Str, Detail, Bool)> = [
+    ("it had been windy", :wind, true),
+    ("there had been a breath of wind", :wind, true),
+    ("it hadnt rained", :rain, false),
+    ("the rain hadn’t held off", :rain, true),
+    ("someone had used tape instead of nails", :tape, true),
+    ("they didn't use tape on the garlands", :tape, false),
+    ("the extractor had been off", :extractor, true),
+    ("the cousins hadn't turned up", :cousins, false),
+    ("the door had been left open", :door, true),
+    ("the door hadn't been shut", :door, true),
+    ("nobody had propped it open", :door, false),
+    ("there had been a theft", :theft, true),
+    ("the lid had been on the urn", :urn, false),
+    ("the lid had been off the urn", :urn, true),
+    ("the band had taken a break", :band, false),
+    ("it hadn't been for the lamp", :lamp, false),
+    ("the cloche hadn't been on the dessert", :cloche, false),
+    ("the dessert gave off fumes", :fumes, true),
+    ("nobody had waved the trolley", :wave, false),
+    ("somebody had heard the buzzer", :buzzer, false),
+  ]
+  for (question, detail, happens) in cases {
+    expect_granted(question, [(detail, happens)], evening)
+  }
+}
+
+fn expect_guesses(questions: [Str]) {
+  evening = Evening(7)
+  for question in questions {
+    expect (question, parse("what if {question}", evening, Set.of(Detail.all)))
+      is (_, some(:guess(_)))
+  }
+}
+
+test "a detail's own words don't always settle it" {
+  expect_guesses([
+    "oven",
+    "Ravi had poured the wine",
+    "Ravi hadn't poured the wine",
+    "the door had been propped shut",
+    "there hadn't been no rain",
+    "the dessert had been without rum",
+    "rain instead",
+    "there had been no brandy",
+    "there had been a ladder",
+    "it had been in the soup",
+    "the cloche had been left on",
+    "the urn had been off",
+    "the cat had stayed in",
+    "the dessert had been served",
+    "the band hadn't turned up",
+    "it had been locked",
+    "lamp but not the door open",
+    "lamp but not no cloche",
+    "lamp but not wave and it had rained",
+  ])
+  expect read("what if the dessert hadn't been on the trolley") fails naming.Unclear { .. }
+}

@@ -78,20 +78,50 @@ fn way_of(phrase: [Text], detail: Detail) -> Bool? {
   if denial_count > 1 { return none }
 
   terms = terms_of(phrase)
-
-  // In "it had rained" or "no lamp", the name stands for the detail's happening.
   is_by_name = terms is [only] and only.root == root(detail.name)
-  if is_by_name and not is_clause(phrase) { return none }
+  if is_by_name and not name_means_happening(phrase, detail) { return none }
 
+  skips_particles =
+    particle_partner(detail) is some(partner) and not roots_of(phrase).has(root(partner))
   var ways = Set<Bool>(), is_denial_read = denial_count == 0
   for term in terms {
     leaning = if is_by_name { 1 } else { leanings[detail.fact()].get(term.root) else continue }
-    if leaning == 0 { continue }
+    if leaning == 0 or vague_words.has(term.root) { continue }
+    if skips_particles and particles.has(term.root) { continue }
     ways.add((leaning > 0) != term.is_denied)
     if term.is_denied { is_denial_read = true }
   }
 
   if is_denial_read and ways.keys() is [way] { way } else { none }
+}
+
+// In "it had rained" or "no lamp", the name alone stands for the detail's happening.
+fn name_means_happening(phrase: [Text], detail: Detail) -> Bool {
+  if phrase is ["no" | "not", _] { return true }
+
+  // These are named for what went missing, so "there had been brandy" doesn't ask for [brandy].
+  if detail is :ladder | :extractor | :bulb | :brandy | :castor | :aisle | :button | :buzzer {
+    return false
+  }
+
+  // In "it had been in the soup", the name is only a place.
+  is_clause(phrase) and not phrase.any(word => word is "at" | "by" | "from" | "in" | "into" | "to")
+}
+
+// These say nothing without the words that follow them. A door can be left open, or left shut.
+const vague_words: Set<Text> = roots_of(
+  words_of("cancel held hung laid left let made out put served stayed stopped turned used")
+)
+
+// The word that a description's "on" or "off" needs beside it, to mean what it does there. The
+// cloche "on its hook" is the opposite of the cloche "on".
+table particle_partner(detail: Detail) -> Str? {
+  :tape   => "nails"
+  :urn    => "lid"
+  :rum    => "shelf"
+  :cloche => "hook"
+  :fumes  => "gave"
+  else    => none
 }
 
 // Whether the phrase says something, rather than only pointing to a thing.
