@@ -207,3 +207,39 @@ test "a detail's own words don't always settle it" {
   ])
   expect read("what if the dessert hadn't been on the trolley") fails naming.Unclear { .. }
 }
+
+test "each of several details is read by itself" {
+  evening = Evening(7)
+  expect_granted("no lamp and it rained", [(:rain, true), (:lamp, false)], evening)
+  expect_granted("rain and no lamp", [(:rain, true), (:lamp, false)], evening)
+  expect_granted("no lamp, no cloche", [(:lamp, false), (:cloche, false)], evening)
+  expect_granted("lamp, and the door had been shut", [(:door, false), (:lamp, false)], evening)
+  expect_granted("door shut and window open", [(:door, false), (:window, true)], evening)
+  expect_granted("the heat lamp or the cloche", [(:lamp, false), (:cloche, false)], evening)
+  expect_granted(
+    "it had rained, the door had been shut, and the window open",
+    [(:rain, true), (:door, false), (:window, true)],
+    evening,
+  )
+  expect_granted(
+    "the main course escaped theft and no cat",
+    [(:cat, false), (:theft, false)],
+    evening,
+  )
+  expect parse("what if no bass, but not the trolley waved into the middle", evening, Set())
+    == :what_if(WhatIf { flipped: [:bass], kept: [:wave] })
+}
+
+test "one detail in doubt leaves the whole question unsettled" {
+  expect_guesses([
+    "lamp and the wine had been watered",
+    "the door had been open and the wine had been watered",
+    "no lamp or window",
+    "lamp, not cloche",
+    "there had been rain and wind",
+    "the door and the window had been closed",
+    "fan and extractor had been off",
+    "the extra table and the bass had been stowed",
+    "Felix hadn't lent the ladder or opened the window",
+  ])
+}

@@ -12,34 +12,96 @@ pub data Wish { detail: Detail, happens: Bool? }
 pub fn changes_in(words: [Text], evening: Evening, known: Set<Detail>) -> List<Wish> {
   is_only_names =
     words.all(word => word is "and" | "or" | "," | "the" or Detail.from_name(word) is not none)
-  naming.phrases_in(words).map(phrase => {
+  phrases = phrases_in(words, evening)
+  name_count = if is_only_names { phrases.size } else { count_leading_names(phrases) }
+
+  var wishes = List<Wish>(), follows_denial = false
+  for index, phrase in phrases {
     Mention { detail, is_settled } = identify(phrase, evening, known, phrase.size == words.size)
-    if not is_settled { return Wish { detail, happens: none } }
-    if is_only_names {
-      return Wish { detail, happens: not evening.happened(detail) }
+    happens: Bool? = if not is_settled {
+      none
+    } else if index < name_count {
+      not evening.happened(detail)
+    } else if phrases.size == 1 or stands_alone(phrase, detail, follows_denial) {
+      way_of(phrase, detail)
+    } else {
+      none
     }
 
-    Wish { detail, happens: way_of(phrase, detail) }
-  })
+    wishes.push(Wish { detail, happens })
+    if has_denial(phrase) { follows_denial = true }
+  }
+
+  wishes
 }
 
 // Reads the words after a "but not", in the same way.
 pub fn keeps_in(words: [Text], evening: Evening, known: Set<Detail>) -> List<Wish> {
   var wishes = List<Wish>()
-  for index, said in naming.phrases_in(words) {
+  for index, said in phrases_in(words, evening) {
     phrase = if index > 0 and said is ["not", ..] { said[1..] } else { said }
     Mention { detail, is_settled } = identify(phrase, evening, known, phrase.size == words.size)
     real = evening.happened(detail)
 
     // "But not the door open" doesn't ask to keep an open door. And in "but not wave, and it had
     // rained", the "not" may not reach the rain.
-    is_doubtful = phrase.any(word => denials.has(word))
-      or (way_of(phrase, detail) is some(way) and (way == real or index > 0))
+    is_doubtful =
+      has_denial(phrase) or (way_of(phrase, detail) is some(way) and (way == real or index > 0))
     wishes.push(Wish { detail, happens: if is_settled and not is_doubtful { real } else { none } })
   }
 
   wishes
 }
+
+// A comma in a sentence also begins a phrase, if the words around it belong to different details.
+fn phrases_in(words: [Text], evening: Evening) -> List<[Text]> {
+  var phrases = List<[Text]>()
+  for phrase in naming.phrases_in(words) {
+    pieces = phrase.split_where(word => word == ",").filter(piece => not piece.is_empty())
+    is_list = pieces.size > 1
+      and owners(roots_of(phrase), evening).is_empty()
+      and pieces.all(piece => {
+        roots = roots_of(piece)
+        roots.any(word => names.has(word)) or owners(roots, evening).size == 1
+      })
+
+    if is_list or pieces.size == 1 { phrases.append(pieces) } else { phrases.push(phrase) }
+  }
+
+  phrases
+}
+
+// How many bare names begin the question, as in "lamp and the door had been shut". Each goes the
+// other way. But those in "fan and extractor had been off" are the subject of what follows.
+fn count_leading_names(phrases: [[Text]]) -> Int {
+  for count, phrase in phrases {
+    if phrase is [name] and Detail.from_name(name) is not none { continue }
+    return if is_article(phrase[0]) or is_clause(phrase[..1]) { count } else { 0 }
+  }
+
+  phrases.size
+}
+
+// Whether one of several phrases means what it would alone, with no verb or denial from another.
+fn stands_alone(phrase: [Text], detail: Detail, follows_denial: Bool) -> Bool {
+  if phrase == words_of(detail.entry.yes) or phrase == words_of(detail.entry.no) { return true }
+
+  // "Lamp, not cloche" may be meant to leave the cloche alone.
+  if phrase[0] is "not" | "instead" { return false }
+  if is_clause(phrase) { return true }
+
+  // In "Felix hadn't lent the ladder and opened the window", the denial may reach the window.
+  if follows_denial and not is_article(phrase[0]) { return false }
+
+  // In "the extra table and the bass had been stowed", the table is only a subject.
+  is_noun = root(phrase[phrase.size - 1]) == root(detail.name)
+    and not phrase[1..].any(word => is_article(word))
+  not is_noun
+}
+
+fn is_article(word: Str) -> Bool { word is "the" | "a" | "an" }
+
+fn has_denial(words: [Text]) -> Bool { words.any(word => denials.has(word)) }
 
 // The detail that a phrase is about, which is only a best guess unless the words settle it.
 data Mention { detail: Detail, is_settled: Bool }
@@ -157,7 +219,7 @@ fn terms_of(words: [Text]) -> List<Term> {
   for end in 1..=words.size {
     if end < words.size and words[end] is not "," | "without" | "instead" | "than" { continue }
     clause = words[start..end]
-    is_denied = clause.any(word => denials.has(word))
+    is_denied = has_denial(clause)
     terms.append(roots_of(clause).map(word => Term { root: word, is_denied }))
     start = end
   }
