@@ -160,6 +160,9 @@ test "everyday questions are settled" {
     ("the door had been left open", :door, true),
     ("the door hadn't been shut", :door, true),
     ("nobody had propped it open", :door, false),
+    ("no one had propped the door open", :door, false),
+    ("there had been no silver cloche", :cloche, false),
+    ("there had been a big floor fan", :fan, true),
     ("there had been a theft", :theft, true),
     ("the lid had been on the urn", :urn, false),
     ("the lid had been off the urn", :urn, true),
@@ -188,6 +191,7 @@ test "a detail's own words don't always settle it" {
     "oven",
     "Ravi had poured the wine",
     "Ravi hadn't poured the wine",
+    "they had poured no wine",
     "the door had been propped shut",
     "there hadn't been no rain",
     "the dessert had been without rum",

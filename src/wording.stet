@@ -139,14 +139,13 @@ fn way_of(phrase: [Text], detail: Detail) -> Bool? {
   denial_count = phrase.count(word => denials.has(word))
   if denial_count > 1 { return none }
 
-  terms = terms_of(phrase)
-  is_by_name = terms is [only] and only.root == root(detail.name)
+  is_by_name = only_names(phrase, detail)
   if is_by_name and not name_means_happening(phrase, detail) { return none }
 
   skips_particles =
     particle_partner(detail) is some(partner) and not roots_of(phrase).has(root(partner))
   var ways = Set<Bool>(), is_denial_read = denial_count == 0
-  for term in terms {
+  for term in terms_of(phrase) {
     leaning = if is_by_name { 1 } else { leanings[detail.fact()].get(term.root) else continue }
     if leaning == 0 or vague_words.has(term.root) { continue }
     if skips_particles and particles.has(term.root) { continue }
@@ -155,6 +154,18 @@ fn way_of(phrase: [Text], detail: Detail) -> Bool? {
   }
 
   if is_denial_read and ways.keys() is [way] { way } else { none }
+}
+
+// Whether the phrase has just the detail's name, or a fuller form of it, as in "no silver cloche".
+fn only_names(phrase: [Text], detail: Detail) -> Bool {
+  roots = roots_of(phrase).keys()
+  if roots.last() != root(detail.name) { return false }
+
+  others = roots[..roots.size - 1]
+  others.is_empty()
+    or (others.all(word => leanings[detail.fact()].get(word) == 0)
+      and phrase[..phrase.size - roots.size] is [.., "no" | "a" | "an" | "any"]
+      and roots_of(phrase.last_items(roots.size)).size == roots.size)
 }
 
 // In "it had rained" or "no lamp", the name alone stands for the detail's happening.
@@ -242,11 +253,13 @@ const particles: Set<Text> = Set.of(words_of("on off up down"))
 
 // The roots of the words that carry meaning, apart from denials.
 fn roots_of(words: [Text]) -> Set<Text> {
-  Set.of(
-    words
-      .filter(word => not small_words.has(word) and not denials.has(word))
-      .map(word => root(word))
-  )
+  var roots = Set<Text>()
+  for index, word in words {
+    is_no_one = word == "one" and words[..index] is [.., "no"]
+    if not (small_words.has(word) or denials.has(word) or is_no_one) { roots.add(root(word)) }
+  }
+
+  roots
 }
 
 // A word without its ending. This goes further than `naming.stem`, to match "rainy" with "rain".
