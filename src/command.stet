@@ -95,6 +95,19 @@ fn parse_what_if(words: [Text], evening: Evening, known: Set<Detail>) -> Command
 }
 
 fn decide_what_if(changes: [Wish], keeps: [Wish], evening: Evening) -> Command {
+  // It runs at once exactly when every wish is settled, and each change really is one.
+  claim (succeeds and result is :what_if(_))
+    == (changes.all(wish => wish.happens == some(not evening.happened(wish.detail)))
+      and keeps.all(wish => wish.happens is not none and not is_about(changes, wish.detail)))
+
+  // It changes and keeps just the details that were asked about.
+  claim if succeeds and result is :what_if(asked) | :guess(asked) {
+    every detail: Detail {
+      asked.flipped.has(detail) == is_about(changes, detail)
+        and asked.kept.has(detail) == is_about(keeps, detail)
+    }
+  }
+
   question = WhatIf { flipped: details_of(changes), kept: details_of(keeps) }
   if question.kept.any(detail => question.flipped.has(detail)) { fail Confusion.flipped_and_kept }
   if changes.any(wish => wish.happens is none) or keeps.any(wish => wish.happens is none) {
@@ -108,8 +121,15 @@ fn decide_what_if(changes: [Wish], keeps: [Wish], evening: Evening) -> Command {
   :what_if(question)
 }
 
+spec fn is_about(wishes: [Wish], detail: Detail) -> Bool {
+  any wish in wishes { wish.detail == detail }
+}
+
 // In the order of time.
 fn details_of(wishes: [Wish]) -> List<Detail> {
+  claim every detail: Detail { result.has(detail) == is_about(wishes, detail) }
+  claim every wish in wishes { result.has(wish.detail) }
+
   Detail.all.filter(detail => wishes.any(wish => wish.detail == detail))
 }
 

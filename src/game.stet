@@ -65,6 +65,30 @@ pub fn Game.respond(edit self, line: Str) -> List<Text> {
   // Nothing that the player types alters the real evening.
   claim identical(@evening, old @evening)
 
+  // A story is only told for a settled question, or for a yes to the guess that was waiting.
+  claim before Game.what_if(_, asked) {
+    any command.parse returned some(order) {
+      order == :what_if(asked) or (order is :yes and old @offered == asked)
+    }
+  }
+
+  // A guess waits through blank lines, and no others.
+  claim if line.is_blank() { identical(self, old self) }
+  claim if not line.is_blank() and @offered is some(guess) {
+    any command.parse returned some(order) { order == :guess(guess) }
+  }
+
+  // A line that's refused, or answered with a question, changes neither the notes nor the report.
+  claim if command.parse failed Confusion(_) or command.parse failed Unclear(_) {
+    has_same_papers(self, old self)
+  }
+
+  claim every command.parse returned order {
+    if order is some(:guess(_) | :no) or (order is some(:yes) and old @offered is none) {
+      has_same_papers(self, old self)
+    }
+  }
+
   if line.is_blank() { return [] }
 
   offered = @offered.take()
@@ -77,6 +101,12 @@ pub fn Game.respond(edit self, line: Str) -> List<Text> {
   }
 
   if parsed is some(order) { @obey(order, offered) } else { [] }
+}
+
+spec fn has_same_papers(game: Game, before: Game) -> Bool {
+  identical(game.known, before.known)
+    and game.trials == before.trials
+    and game.report == before.report
 }
 
 pub fn Game.farewell(self) -> List<Text> {
@@ -162,6 +192,9 @@ fn Trial.summary(self) -> List<Text> {
 
 // A new finding about an act takes the place of an earlier one.
 fn Game.blame(edit self, findings: [Cause]) -> List<Text> {
+  // One objection refuses the whole line.
+  claim if Game.objection_to_blaming returned some(_) { has_same_papers(self, old self) }
+
   acts = findings.flat_map(finding => finding.acts())
   for act in acts {
     if @objection_to_blaming(Detail.all[act]) is some(objection) { return paragraph(objection) }
