@@ -1,30 +1,44 @@
 # Notes
 
 ## Open questions
-- **What is a real cause?** SPEC.md doesn't say. Here it's an act, or a pair of acts, whose undoing
-  keeps the banquet dry while all that didn't happen still doesn't. So a mistake counts even if
-  someone else would have stepped in and made another, and whatever only helped that stand-in
-  doesn't count.
+- **Should "In fact, …" add its detail to the notes?** It does, since it's taken as an answer that
+  tells a fact, and not as a refusal.
+- **Should `ask`, `blame` and `withdraw` read back a guess too?** They go by the best keyword match.
+  A denial or an exception is known by a list of words, so an unusual one, such as "blame lamp and
+  pardon cloche", still names both acts.
 
 ## Rules that must always hold
-1. A what-if changes only the details that I named, and what depends on them.
+1. A what-if changes only the details that I named or said yes to, only in the way that I asked, and
+   what depends on them.
 2. Nothing that I ask or type alters the real evening.
 3. Staff may leave things out, but all that they tell me really happened.
 4. Nobody is found responsible for an act that had no path to the soaking.
 5. My report is weighed against all of the real causes, including pairs where either mistake would
    have been enough.
 6. Every evening can be solved by asking questions.
+7. A line that's refused, or answered with a question, changes neither my notes nor my report.
 
 ## Other rules
+- A real cause is an act, or a pair of acts, whose undoing keeps the banquet dry while all that
+  didn't happen still doesn't. So a mistake counts even if someone else would have stepped in and
+  made another, and whatever only helped that stand-in doesn't count.
 - An evening has three to six causes, of which at least one is a pair. No act is in two causes, no
   cause has three acts, and at least five acts are innocent.
 - Only an act of the staff can be a cause. Weather, breakages and lighting the dessert are nobody's
   fault. An act counts even if an earlier mistake provoked it, and so does that mistake.
 - Luck is settled with the evening, so a what-if always ends the same way. Someone who was never
   inclined to an act doesn't do it when provoked.
-- A what-if may name any detail, even one that the player hasn't heard of. If it didn't happen, the
-  question has to give just its name or plainly describe it happening, or the player is told the
-  truth instead.
+- A what-if may name any detail, even one that the player hasn't heard of.
+- Words settle a detail if they're just its name, or if no other detail has them all. Without its
+  name, that takes two words besides other details' names and "on", "off", "up" or "down".
+- They settle the way if those that tell its descriptions apart all agree, with one denial at most.
+  A word that could go either way, such as "left", doesn't count.
+- `what if no lamp` asks for the detail not to happen, whichever it is. In a sentence, the name alone
+  stands for its happening, unless it's named for what went missing, as [brandy] is.
+- Bare names may come before described details, and go the other way. A phrase that might share
+  another's verb or denial is unsettled, as in `no lamp or window` and `lamp, not cloche`.
+- If any detail of a settled question was already so, the reply gives the earliest, and no story.
+- A line of only punctuation isn't blank, so it drops a read-back.
 - Words that fit a detail only loosely, or fit several, get a question back and change nothing.
 - Staff never bring up their own acts, though they fidget, and they own up when the act is named.
   Someone else always saw it.

@@ -49,16 +49,23 @@ const help_text = """
   what if rum                 rerun the evening with that detail the other way
   what if door and fan        change two details, or more
   what if rum but not splash  change one, and keep another as it really was
+  yes, no                     hear a what-if that was read back, or drop it
   blame rum                   report an act that the soaking needed
   blame door or fan           report a pair where either would have been enough
   withdraw rum                take an act out of your report
   report, submit              read your report, or hand it in and end the game
   notes, hint, staff, help, give up, quit
 
-  Name a detail by its word in [brackets], or describe it. Staff never lie, but
-  they leave things out, and not all that they saw mattered. There are several
-  causes, and at least one is a pair. Judge what happened: an act still counts
-  if somebody else would have stepped in and done the same harm.
+  Name a detail by its word in [brackets], or describe it. A what-if in your own
+  words runs at once only if they settle which detail and which way, using just
+  its name, its doer's name and the words that the game prints for it. Otherwise
+  you get a question back. Only "but not" keeps a detail, and a blame or a
+  withdraw can't deny or except an act.
+
+  Staff never lie, but they leave things out, and not all that they saw
+  mattered. There are several causes, and at least one is a pair. Judge what
+  happened: an act still counts if somebody else would have stepped in and done
+  the same harm.
   """
 
 pub fn Game.respond(edit self, line: Str) -> List<Text> {

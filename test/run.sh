@@ -26,6 +26,11 @@ awk 'BEGIN { printf "what if"; for (i = 0; i < 100000; i++) printf " lamp and"; 
 "$PROGRAM" 7 < long > out
 expect_text '=> Changing [lamp] and [cloche]: dry.'
 
+awk 'BEGIN { printf "what if"; for (i = 0; i < 20000; i++) printf " the door had been shut, no lamp and"
+  print " the wine had been watered\nyes" }' > wordy
+"$PROGRAM" 7 < wordy > out
+expect_text '=> Changing [door] and [wine] and [lamp]: dry.'
+
 awk 'BEGIN { for (i = 0; i < 10000; i++) print "what if lamp\nask ravi about alarm\nhint" }' > many
 "$PROGRAM" 7 < many > out
 expect_text 'for another day'
