@@ -27,9 +27,9 @@ test "what-ifs" {
   expect read("what if measure and rum, but not splash, wave")
     == :what_if(WhatIf { flipped: [:rum, :measure], kept: [:splash, :wave] })
   expect read("what if rum but not rum") fails Confusion.flipped_and_kept
-  expect read(each("what if", "what if but not rum", "what if rum but not")) fails naming.Unclear {
-    ..,
-  }
+  expect read(
+    each("what if", "what if but not rum", "what if rum but not", "what if rum but not wave, not")
+  ) fails naming.Unclear { .. }
 
   expect read(each("what if but rum", "what if rum but")) fails Confusion.stray_but
 }
@@ -196,6 +196,9 @@ test "a detail's own words don't always settle it" {
     "there hadn't been no rain",
     "the dessert had been without rum",
     "rain instead",
+    "dessert not cloche",
+    "the fan had been down",
+    "there had been no dining",
     "there had been no brandy",
     "there had been a ladder",
     "it had been in the soup",

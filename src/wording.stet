@@ -139,7 +139,14 @@ fn way_of(phrase: [Text], detail: Detail) -> Bool? {
   denial_count = phrase.count(word => denials.has(word))
   if denial_count > 1 { return none }
 
-  is_by_name = only_names(phrase, detail)
+  // "Dessert not cloche" sets one name against another, though both words are the cloche's.
+  if phrase.find("not") is some(at)
+      and at > 0
+      and phrase.all(word => word is "not" | "the" or names.has(root(word))) {
+    return none
+  }
+
+  is_by_name = is_just_its_name(phrase, detail)
   if is_by_name and not name_means_happening(phrase, detail) { return none }
 
   skips_particles =
@@ -157,7 +164,7 @@ fn way_of(phrase: [Text], detail: Detail) -> Bool? {
 }
 
 // Whether the phrase has just the detail's name, or a fuller form of it, as in "no silver cloche".
-fn only_names(phrase: [Text], detail: Detail) -> Bool {
+fn is_just_its_name(phrase: [Text], detail: Detail) -> Bool {
   roots = roots_of(phrase).keys()
   if roots.last() != root(detail.name) { return false }
 
@@ -191,6 +198,7 @@ const vague_words: Set<Text> = roots_of(
 table particle_partner(detail: Detail) -> Str? {
   :tape   => "nails"
   :urn    => "lid"
+  :fan    => "room"
   :rum    => "shelf"
   :cloche => "hook"
   :fumes  => "gave"
@@ -268,6 +276,7 @@ fn root(word: Str) -> Text {
   stem = match word {
     "used" | "using" => return "use"
     "tied" | "tying" => return "tie"
+    "dine" | "dined" | "dining" => return "dine"
     "lying" => return "lie"
     "goes" | "going" => return "go"
     else => naming.stem(word)
