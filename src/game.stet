@@ -90,8 +90,9 @@ pub fn Game.respond(edit self, line: Str) -> List<Text> {
     has_same_papers(self, old self)
   }
 
+  claim if Game.objection_to_blaming returned some(_) { has_same_papers(self, old self) }
   claim every command.parse returned order {
-    if order is some(:guess(_) | :no) or (order is some(:yes) and old @offered is none) {
+    if order is some(:guess(_) | :no | :submit) or (order is some(:yes) and old @offered is none) {
       has_same_papers(self, old self)
     }
   }
@@ -199,9 +200,6 @@ fn Trial.summary(self) -> List<Text> {
 
 // A new finding about an act takes the place of an earlier one.
 fn Game.blame(edit self, findings: [Cause]) -> List<Text> {
-  // One objection refuses the whole line.
-  claim if Game.objection_to_blaming returned some(_) { has_same_papers(self, old self) }
-
   acts = findings.flat_map(finding => finding.acts())
   for act in acts {
     if @objection_to_blaming(Detail.all[act]) is some(objection) { return paragraph(objection) }
