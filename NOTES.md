@@ -35,6 +35,7 @@
   A word that could go either way, such as "left", doesn't count.
 - `what if no lamp` asks for the detail not to happen, whichever it is. In a sentence, the name alone
   stands for its happening, unless it's named for what went missing, as [brandy] is.
+- Names with nothing between them, as in `what if heat lamp`, describe one detail, and must settle it.
 - Bare names may come before described details, and go the other way. A phrase that might share
   another's verb or denial is unsettled, as in `no lamp or window` and `lamp, not cloche`.
 - If any detail of a settled question was already so, the reply gives the earliest, and no story.
