@@ -1,4 +1,6 @@
 // Which acts really caused an outcome.
+part proofs/causes
+
 import ./causal { World }
 
 // The outcome needed one act, or it needed one of two, and either would have been enough.
@@ -28,6 +30,16 @@ spec fn is_live_link(world: World, earlier: Int, fact: Int) -> Bool {
   }
 }
 
+// Whether `fact` still happens once the facts in `undone` are taken away, and nothing is added.
+pub spec fn survives(world: World, undone: [Size], fact: Int) -> Bool {
+  decreases max(fact, 0)
+
+  if not (0 <= fact < world.real.size and world.real[fact]) { return false }
+  not undone.has(fact) and any way in world.model.rules[fact].ways {
+    every part in way { part < fact and survives(world, undone, part) }
+  }
+}
+
 // Reruns the world without the facts in `undone`. Whatever didn't really happen is kept from
 // happening, so that a stand-in who would have done the same harm excuses nobody.
 pub fn without(world: World, undone: [Size]) -> List<Bool> {
@@ -37,13 +49,26 @@ pub fn without(world: World, undone: [Size]) -> List<Bool> {
       == (world.real[fact] and not undone.has(fact) and world.model.rules[fact].is_met(result))
   }
 
-  world.model.run(List.filled_by(world.real.size, fact => {
+  claim every fact in 0..result.size { result[fact] == survives(world, undone, fact) }
+
+  left = world.model.run(List.filled_by(world.real.size, fact => {
     if undone.has(fact) or not world.real[fact] { false } else { none }
   }))
+
+  proof rerun_leaves_survivors(world, undone, left, left.size)
+  left
 }
 
 pub fn is_cause(world: World, cause: Cause, outcome: Size) -> Bool {
   require outcome < world.real.size
+
+  // Undoing the cause prevents the outcome, and undoing any less doesn't.
+  claim result == match cause {
+    :alone(act) => world.real[outcome] and not survives(world, [act], outcome)
+    :either(first, second) => not survives(world, [first, second], outcome)
+      and survives(world, [first], outcome)
+      and survives(world, [second], outcome)
+  }
 
   claim if result {
     every act in cause.acts() { has_path(world, act, outcome) }
@@ -66,27 +91,6 @@ pub fn is_cause(world: World, cause: Cause, outcome: Size) -> Bool {
       only_first[outcome] and only_second[outcome]
     }
   }
-}
-
-// `after` is `before` with `act` undone too. Any other fact that's lost had a way that lost a part,
-// and that way was real, so the losses lead back to `act`.
-proof fn losses_have_paths(world: World, before: [Bool], after: [Bool], act: Size, limit: Int) {
-  require before.size == world.real.size, after.size == before.size, 0 <= limit <= before.size
-  require every fact in 0..before.size {
-    if before[fact] or after[fact] { world.real[fact] }
-  }
-
-  require every fact in 0..before.size {
-    if before[fact] and not after[fact] and fact != act {
-      world.model.rules[fact].is_met(before) and not world.model.rules[fact].is_met(after)
-    }
-  }
-
-  claim every fact in 0..limit {
-    if before[fact] and not after[fact] { has_path(world, act, fact) }
-  }
-
-  if limit > 0 { losses_have_paths(world, before, after, act, limit - 1) }
 }
 
 // Returns the causes of one or two acts. A pair is in the order of `acts`.

@@ -1,0 +1,36 @@
+// The lemmas behind the claims in causes.stet.
+part of causes
+
+// Nothing in a real fact's `unless` happened, so in a rerun that adds no facts only its ways count.
+proof fn rerun_leaves_survivors(world: World, undone: [Size], left: [Bool], limit: Int) {
+  require left.size == world.real.size, 0 <= limit <= left.size
+  require every fact in 0..left.size {
+    left[fact]
+      == (world.real[fact] and not undone.has(fact) and world.model.rules[fact].is_met(left))
+  }
+
+  claim every fact in 0..limit { left[fact] == survives(world, undone, fact) }
+
+  if limit > 0 { rerun_leaves_survivors(world, undone, left, limit - 1) }
+}
+
+// `after` is `before` with `act` undone too. Any other fact that's lost had a way that lost a part,
+// and that way was real, so the losses lead back to `act`.
+proof fn losses_have_paths(world: World, before: [Bool], after: [Bool], act: Size, limit: Int) {
+  require before.size == world.real.size, after.size == before.size, 0 <= limit <= before.size
+  require every fact in 0..before.size {
+    if before[fact] or after[fact] { world.real[fact] }
+  }
+
+  require every fact in 0..before.size {
+    if before[fact] and not after[fact] and fact != act {
+      world.model.rules[fact].is_met(before) and not world.model.rules[fact].is_met(after)
+    }
+  }
+
+  claim every fact in 0..limit {
+    if before[fact] and not after[fact] { has_path(world, act, fact) }
+  }
+
+  if limit > 0 { losses_have_paths(world, before, after, act, limit - 1) }
+}
