@@ -70,10 +70,18 @@ pub fn is_cause(world: World, cause: Cause, outcome: Size) -> Bool {
       and survives(world, [second], outcome)
   }
 
+  // It prevents the outcome whatever else is undone with it.
+  claim if result {
+    every acts: List<Size> {
+      if is_among(cause, acts) { not survives(world, acts, outcome) }
+    }
+  }
+
   claim if result {
     every act in cause.acts() { has_path(world, act, outcome) }
   }
 
+  proof undoing_less_loses_nothing(world, outcome + 1)
   match cause {
     :alone(act) => {
       undone = without(world, [act])
@@ -98,6 +106,7 @@ pub fn find(world: World, acts: [Size], outcome: Size) -> List<Cause> {
   require outcome < world.real.size
 
   claim every cause in result { is_cause(world, cause, outcome) }
+  claim every cause in result { is_among(cause, acts) }
   claim every act in acts {
     if is_cause(world, :alone(act), outcome) { result.has(:alone(act)) }
   }
@@ -112,6 +121,7 @@ pub fn find(world: World, acts: [Size], outcome: Size) -> List<Cause> {
 
   var candidates = List<Cause>()
   for index, act in acts {
+    invariant every cause in candidates { is_among(cause, acts) }
     invariant every second in 0..index {
       every first in 0..second { candidates.has(:either(acts[first], acts[second])) }
     }
@@ -123,13 +133,30 @@ pub fn find(world: World, acts: [Size], outcome: Size) -> List<Cause> {
   candidates.filter(cause => is_cause(world, cause, outcome))
 }
 
+// Whether `acts` has all of the cause's acts.
+pub spec fn is_among(cause: Cause, acts: [Size]) -> Bool {
+  match cause {
+    :alone(act) => acts.has(act)
+    :either(first, second) => acts.has(first) and acts.has(second)
+  }
+}
+
 // Whether every set of acts whose undoing prevents the outcome includes one of `known`. If not, it
 // has some other cause, such as three acts of which any one would have been enough.
 pub fn are_complete(world: World, acts: [Size], known: [Cause], outcome: Size) -> Bool {
   require outcome < world.real.size
 
+  claim if result {
+    every undone: List<Size> {
+      if undone.all(act => acts.has(act)) and not known.any(cause => is_among(cause, undone)) {
+        survives(world, undone, outcome)
+      }
+    }
+  }
+
   // The largest sets that include no known cause spare one act of each. Undoing more never brings
   // the outcome back, so only those need trying.
+  proof undoing_less_loses_nothing(world, outcome + 1)
   cause = known.first() else return without(world, acts)[outcome]
   cause.acts().all(spared => {
     are_complete(world, acts.filter(act => act != spared), known[1..], outcome)

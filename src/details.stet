@@ -602,7 +602,11 @@ pub table Detail | entry: Entry {
 }
 
 // The detail's number in a `causal.Model`.
-pub fn Detail.fact(self) -> Size { Int(self) }
+pub fn Detail.fact(self) -> Size {
+  claim result < Detail.all.size and Detail.all[result] == self
+
+  Int(self)
+}
 
 pub fn Detail.is_act(self) -> Bool { @entry.kind is :act(..) }
 

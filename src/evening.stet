@@ -19,6 +19,26 @@ pub type Evening {
   parts: List<Part>,  // One for each detail.
 } where world.real.size == Detail.all.size and parts.size == Detail.all.size
   claim every cause in @causes { causes.is_cause(@world, cause, Detail.soaking.fact()) }
+  claim every cause in @causes {
+    every act in cause.acts() { is_real_act(@world, act) }
+  }
+  claim explain_the_soaking(@world, @causes)
+
+// Whether the fact is something that one of the staff really did.
+pub spec fn is_real_act(world: World, fact: Size) -> Bool {
+  fact < Detail.all.size and Detail.all[fact].is_act() and world.real.get(fact) == true
+}
+
+// No cause is missed, of any size: whichever acts are undone, the banquet stays dry exactly when
+// they include one of `found`.
+pub spec fn explain_the_soaking(world: World, found: [Cause]) -> Bool {
+  every undone: List<Size> {
+    if undone.all(act => is_real_act(world, act)) {
+      causes.survives(world, undone, Detail.soaking.fact())
+        != found.any(cause => causes.is_among(cause, undone))
+    }
+  }
+}
 
 // Who has a part in a detail, whether or not it happens. There's a doer if it's an act.
 data Part { doer: Person?, witnesses: List<Person> }
@@ -53,6 +73,9 @@ pub fn Evening.acts_seen_by(self, person: Person) -> List<Detail> {
 
 // The acts that really happened.
 fn acts_in(world: World) -> List<Size> {
+  claim every fact: Size { result.has(fact) == is_real_act(world, fact) }
+
+  prove every fact in 0..Detail.all.size { Detail.all[fact].fact() == fact }
   Detail.all.filter(act => act.is_act() and world.real[act.fact()]).map(act => act.fact())
 }
 
@@ -93,6 +116,14 @@ fn mystery_in(world: World) -> List<Cause>? {
   claim if result is some(found) {
     every cause in found { causes.is_cause(world, cause, Detail.soaking.fact()) }
   }
+
+  claim if result is some(found) {
+    every cause in found {
+      every act in cause.acts() { is_real_act(world, act) }
+    }
+  }
+
+  claim if result is some(found) { explain_the_soaking(world, found) }
 
   soaking = Detail.soaking.fact()
   acts = acts_in(world)

@@ -34,3 +34,20 @@ proof fn losses_have_paths(world: World, before: [Bool], after: [Bool], act: Siz
 
   if limit > 0 { losses_have_paths(world, before, after, act, limit - 1) }
 }
+
+// What survives the undoing of some facts also survives the undoing of any part of them.
+proof fn undoing_less_loses_nothing(world: World, limit: Int) {
+  require limit >= 0
+
+  claim every more: List<Size> {
+    every fewer: List<Size> {
+      if fewer.all(act => more.has(act)) {
+        every fact in 0..limit {
+          if survives(world, more, fact) { survives(world, fewer, fact) }
+        }
+      }
+    }
+  }
+
+  if limit > 0 { undoing_less_loses_nothing(world, limit - 1) }
+}
