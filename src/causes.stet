@@ -6,7 +6,35 @@ import ./causal { World }
 // The outcome needed one act, or it needed one of two, and either would have been enough.
 pub type Cause = alone(Size) | either(Size, Size)
 
+// A pair has its earlier act first, so that two statements of the same pair are equal.
+pub spec fn is_in_order(cause: Cause) -> Bool {
+  match cause {
+    :alone(_) => true
+    :either(first, second) => first < second
+  }
+}
+
+pub spec fn has_act(cause: Cause, act: Size) -> Bool {
+  match cause {
+    :alone(only) => act == only
+    :either(first, second) => act == first or act == second
+  }
+}
+
+// Whether no act is in two of them.
+pub spec fn are_apart(causes: [Cause]) -> Bool {
+  every later in 0..causes.size {
+    every earlier in 0..later {
+      every act: Size {
+        not (has_act(causes[earlier], act) and has_act(causes[later], act))
+      }
+    }
+  }
+}
+
 pub fn Cause.acts(self) -> List<Size> {
+  claim every act: Size { result.has(act) == has_act(self, act) }
+
   match self {
     :alone(act) => [act]
     :either(first, second) => [first, second]
@@ -101,12 +129,20 @@ pub fn is_cause(world: World, cause: Cause, outcome: Size) -> Bool {
   }
 }
 
-// Returns the causes of one or two acts. A pair is in the order of `acts`.
+// Whether the facts are in the order of time, with none repeated.
+pub spec fn are_rising(facts: [Size]) -> Bool {
+  every later in 0..facts.size {
+    every earlier in 0..later { facts[earlier] < facts[later] }
+  }
+}
+
+// Returns the causes of one or two acts.
 pub fn find(world: World, acts: [Size], outcome: Size) -> List<Cause> {
   require outcome < world.real.size
+  proved require are_rising(acts)
 
   claim every cause in result { is_cause(world, cause, outcome) }
-  claim every cause in result { is_among(cause, acts) }
+  claim every cause in result { is_among(cause, acts) and is_in_order(cause) }
   claim every act in acts {
     if is_cause(world, :alone(act), outcome) { result.has(:alone(act)) }
   }
@@ -121,7 +157,7 @@ pub fn find(world: World, acts: [Size], outcome: Size) -> List<Cause> {
 
   var candidates = List<Cause>()
   for index, act in acts {
-    invariant every cause in candidates { is_among(cause, acts) }
+    invariant every cause in candidates { is_among(cause, acts) and is_in_order(cause) }
     invariant every second in 0..index {
       every first in 0..second { candidates.has(:either(acts[first], acts[second])) }
     }

@@ -608,6 +608,18 @@ pub fn Detail.fact(self) -> Size {
   Int(self)
 }
 
+// Whether they're in the order of time, with none repeated.
+pub spec fn are_in_order(details: [Detail]) -> Bool {
+  every later in 0..details.size {
+    every earlier in 0..later { Int(details[earlier]) < Int(details[later]) }
+  }
+}
+
+pub proof fn all_are_in_order() {
+  claim every fact in 0..Detail.all.size { Int(Detail.all[fact]) == fact }
+  claim are_in_order(Detail.all)
+}
+
 pub fn Detail.is_act(self) -> Bool { @entry.kind is :act(..) }
 
 // The details that can help to bring this one about.

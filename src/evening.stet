@@ -23,6 +23,7 @@ pub type Evening {
     every act in cause.acts() { is_real_act(@world, act) }
   }
   claim explain_the_soaking(@world, @causes)
+  claim is_good_mystery(@world, @causes)
 
 // Whether the fact is something that one of the staff really did.
 pub spec fn is_real_act(world: World, fact: Size) -> Bool {
@@ -38,6 +39,15 @@ pub spec fn explain_the_soaking(world: World, found: [Cause]) -> Bool {
         != found.any(cause => causes.is_among(cause, undone))
     }
   }
+}
+
+// The numbers are those in NOTES.md, so that a slip in a constant above is caught.
+pub spec fn is_good_mystery(world: World, found: [Cause]) -> Bool {
+  3 <= found.size <= 6
+    and found.any(cause => cause is :either(..))
+    and found.all(cause => causes.is_in_order(cause))
+    and causes.are_apart(found)
+    and world.real.get(Detail.soaking.fact()) == true
 }
 
 // Who has a part in a detail, whether or not it happens. There's a doer if it's an act.
@@ -74,9 +84,16 @@ pub fn Evening.acts_seen_by(self, person: Person) -> List<Detail> {
 // The acts that really happened.
 fn acts_in(world: World) -> List<Size> {
   claim every fact: Size { result.has(fact) == is_real_act(world, fact) }
+  claim causes.are_rising(result)
 
-  prove every fact in 0..Detail.all.size { Detail.all[fact].fact() == fact }
-  Detail.all.filter(act => act.is_act() and world.real[act.fact()]).map(act => act.fact())
+  proof details.all_are_in_order()
+  acts = Detail.all.filter(act => act.is_act() and world.real[act.fact()])
+  prove details.are_in_order(acts)
+  prove every fact: Size {
+    if is_real_act(world, fact) { acts.has(Detail.all[fact]) }
+  }
+
+  acts.map(act => act.fact())
 }
 
 // One chain of details that would end in a soaking. Left to luck, the shortest would usually win.
@@ -124,6 +141,7 @@ fn mystery_in(world: World) -> List<Cause>? {
   }
 
   claim if result is some(found) { explain_the_soaking(world, found) }
+  claim if result is some(found) { is_good_mystery(world, found) }
 
   soaking = Detail.soaking.fact()
   acts = acts_in(world)
@@ -131,6 +149,7 @@ fn mystery_in(world: World) -> List<Cause>? {
 
   found = causes.find(world, acts, soaking)
   guilty = found.flat_map(cause => cause.acts())
+  proof causes.distinct_acts_are_apart(found)
   is_good = fewest_causes <= found.size <= most_causes
     and found.any(cause => cause is :either(..))
     and acts.size - guilty.size >= fewest_innocent_acts

@@ -32,6 +32,13 @@ test "every number gives a soaking with a pair among its causes, the same each t
   expect evening == Evening(number)
 }
 
+test "at least five of the acts that happened are innocent" {
+  evening = Evening(u64(each(0..60)))
+  guilty = evening.causes.flat_map(cause => cause.acts())
+  acts = Detail.all.filter(detail => detail.is_act() and evening.happened(detail))
+  expect acts.count(act => not guilty.has(act.fact())) >= 5
+}
+
 test "evenings vary, and no act is always guilty or always innocent" {
   evenings = List.filled_by(300, number => Evening(u64(number)))
   expect Set.of(evenings.map(evening => evening.world.real)).size == 300

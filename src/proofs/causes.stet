@@ -51,3 +51,11 @@ proof fn undoing_less_loses_nothing(world: World, limit: Int) {
 
   if limit > 0 { undoing_less_loses_nothing(world, limit - 1) }
 }
+
+pub proof fn distinct_acts_are_apart(causes: [Cause]) {
+  require every cause in causes { cause.acts() returns _ }
+
+  claim if causes.flat_map(cause => cause.acts()).all_distinct(act => act) { are_apart(causes) }
+
+  if causes.size > 0 { distinct_acts_are_apart(causes[..causes.size - 1]) }
+}
