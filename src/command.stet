@@ -41,6 +41,9 @@ pub table Confusion   | advice: Str {
 
 // Returns none for a line with no words.
 pub fn parse(line: Str, evening: Evening, known: Set<Detail>) -> Command? {
+  // A pair comes out the same whichever act is typed first.
+  claim if succeeds and result is some(:blame(findings)) { findings.all(causes.is_in_order) }
+
   words = naming.words_of(line)
   match words {
     [] => none
@@ -86,6 +89,8 @@ fn parse_question(words: [Text], evening: Evening, known: Set<Detail>) -> Comman
 
 // Reads "rum and measure", or "rum but not splash".
 fn parse_what_if(words: [Text], evening: Evening, known: Set<Detail>) -> Command {
+  claim if succeeds { result is :what_if(_) | :guess(_) }
+
   parts = words.split_where(word => word == "but")
   if parts[1..].any(part => part is not ["not", ..]) { fail Confusion.stray_but }
 
@@ -135,6 +140,10 @@ fn details_of(wishes: [Wish]) -> List<Detail> {
 
 // "lamp and cloche" are a cause each, but "bass or table" is one pair.
 fn parse_blame(words: [Text], evening: Evening, known: Set<Detail>) -> Command {
+  claim if succeeds {
+    result is :blame(findings) and findings.all(causes.is_in_order)
+  }
+
   if naming.denies_or_excepts(words) { fail Confusion.excused_in_blame }
   acts = naming.details_in(words, evening, known).map(act => act.fact())
   if not words.any(word => word is "or" | "either" | "pair") {

@@ -1,7 +1,8 @@
+import ./helpers { report_of }
 import ./verdict
 
 fn told(evening: Evening, report: [Cause]) -> Text {
-  tell(evening, verdict.weigh(evening, report)).join(" ").words().list().join(" ")
+  tell(evening, verdict.weigh(evening, report_of(report))).join(" ").words().list().join(" ")
 }
 
 test "whoever is blamed, only those behind a real cause are named as responsible" (number: u64) {

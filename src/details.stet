@@ -620,6 +620,12 @@ pub proof fn all_are_in_order() {
   claim are_in_order(Detail.all)
 }
 
+pub proof fn filter_keeps_order(details: [Detail], keeps: fn(Detail) -> Bool) {
+  require are_in_order(details)
+
+  claim are_in_order(details.filter(keeps))
+}
+
 pub fn Detail.is_act(self) -> Bool { @entry.kind is :act(..) }
 
 // The details that can help to bring this one about.

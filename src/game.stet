@@ -7,6 +7,7 @@ import ./evening { Evening }
 import ./interview
 import ./naming { Unclear }
 import ./prose { headed, paragraph, sections }
+import ./report { Report }
 import ./staff { Person }
 import ./story { WhatIf }
 import ./testimony
@@ -17,8 +18,8 @@ pub type Game {
   pub readonly is_over: Bool = false,
   known: Set<Detail>,  // The notebook, which looks up what happened in the evening.
   trials: List<Trial> = [],
-  report: List<Cause> = [],  // No act is in two findings.
-  offered: WhatIf? = none,   // A guess that was just read back, and is waiting for a "yes".
+  report: Report = Report(),
+  offered: WhatIf? = none,  // A guess that was just read back, and is waiting for a "yes".
 }
 
 // A what-if that the player has asked, and how it ended.
@@ -122,6 +123,8 @@ pub fn Game.farewell(self) -> List<Text> {
 }
 
 fn Game.obey(edit self, order: Command, offered: WhatIf?) -> List<Text> {
+  proved require if order is :blame(findings) { findings.all(causes.is_in_order) }
+
   match order {
     :interview(person) => @interview(person)
     :ask(person, subject) => @ask(person, subject)
@@ -131,11 +134,11 @@ fn Game.obey(edit self, order: Command, offered: WhatIf?) -> List<Text> {
     :no => paragraph(if offered is none { nothing_waiting } else { guess_dropped })
     :blame(findings) => @blame(findings)
     :withdraw(acts) => {
-      @withdraw(acts.map(act => act.fact()))
+      @report.withdraw(acts.map(act => act.fact()))
       @read_report()
     }
     :report => @read_report()
-    :submit => if @report.is_empty() { @read_report() } else { @conclude() }
+    :submit => if @report.findings.is_empty() { @read_report() } else { @conclude() }
     :give_up => @conclude()
     :hint => paragraph(@hint())
     :notes => @notes()
@@ -198,15 +201,14 @@ fn Trial.summary(self) -> List<Text> {
   paragraph("Changing {named}: {if @is_soaked { "still soaked" } else { "dry" }}.", "=> ")
 }
 
-// A new finding about an act takes the place of an earlier one.
 fn Game.blame(edit self, findings: [Cause]) -> List<Text> {
-  acts = findings.flat_map(finding => finding.acts())
-  for act in acts {
+  proved require findings.all(causes.is_in_order)
+
+  for act in findings.flat_map(finding => finding.acts()) {
     if @objection_to_blaming(Detail.all[act]) is some(objection) { return paragraph(objection) }
   }
 
-  @withdraw(acts)
-  @report.extend(findings)
+  for finding in findings { @report.blame(finding) }
   @read_report()
 }
 
@@ -222,16 +224,13 @@ fn Game.objection_to_blaming(self, detail: Detail) -> Text? {
   }
 }
 
-fn Game.withdraw(edit self, acts: [Size]) {
-  @report.retain(finding => not finding.acts().any(act => acts.has(act)))
-}
-
 fn Game.read_report(self) -> List<Text> {
-  if @report.is_empty() {
+  if @report.findings.is_empty() {
     return paragraph("Your report is empty. Add to it with \"blame\", or \"give up\".")
   }
 
-  findings = @report.flat_map(finding => paragraph(denouement.describe(@evening, finding), "  - "))
+  findings =
+    @report.findings.flat_map(finding => paragraph(denouement.describe(@evening, finding), "  - "))
   headed("Your report so far blames the soaking on this:", findings)
 }
 

@@ -57,10 +57,10 @@ test "a report can't hedge, since each act is in one finding at most" {
     _ = game.say(line)
   }
 
-  expect game.report
+  expect game.report.findings
     == [:either(Detail.bass.fact(), Detail.table.fact()), :alone(Detail.wine.fact())]
   _ = game.say("withdraw table")
-  expect game.report == [:alone(Detail.wine.fact())]
+  expect game.report.findings == [:alone(Detail.wine.fact())]
 }
 
 test "submitting or giving up ends the game with the verdict" {
@@ -133,12 +133,12 @@ test "an act that I excuse is neither blamed nor withdrawn" {
   var game = Game(Evening(7))
   _ = game.say("ask Marta")
   refusal = game.say("blame lamp, not cloche")
-  expect game.report == []
+  expect game.report.findings == []
   expect refusal.contains("\"blame lamp\"")
 
   _ = game.say("blame lamp and cloche")
   expect game.say("withdraw lamp, not cloche").contains("\"withdraw lamp\"")
-  expect game.report == [:alone(Detail.lamp.fact()), :alone(Detail.cloche.fact())]
+  expect game.report.findings == [:alone(Detail.lamp.fact()), :alone(Detail.cloche.fact())]
 }
 
 // Ways to pick out act A, and to let act B off.
@@ -173,11 +173,11 @@ test "however I excuse an act, the report stays as it was" (by_name: Bool, picks
   (chosen, excused) = (acts[picks.0 % acts.size], acts[picks.1 % acts.size])
   wording = if by_name { "{excused.name}" } else { excused.entry.yes }
   for verb in ["blame", "withdraw"] {
-    report = game.report
+    report = game.report.findings
     for excuse in excuses {
       line = "{verb} {excuse.replace("A", chosen.name).replace("B", wording)}"
       _ = game.say(line)
-      expect (line, game.report) == (line, report)
+      expect (line, game.report.findings) == (line, report)
     }
 
     _ = game.say("blame {chosen.name} and {excused.name}")

@@ -54,11 +54,15 @@ pub fn detail_in(
 
 // Finds each of the details in a phrase such as "the door and the fan", in the order of time.
 pub fn details_in(words: [Text], evening: Evening, known: Set<Detail>) -> List<Detail> {
+  claim if succeeds { details.are_in_order(result) }
+
   var named = Set<Detail>()
   for phrase in phrases_in(words) {
     named.add(detail_in(phrase, evening, known, is_whole: phrase.size == words.size))
   }
 
+  proof details.all_are_in_order()
+  proof details.filter_keeps_order(Detail.all, detail => named.has(detail))
   Detail.all.filter(detail => named.has(detail))
 }
 

@@ -2,6 +2,7 @@
 import ./causes { Cause }
 import ./details { Detail }
 import ./evening { Evening }
+import ./report { Report }
 
 pub table Credit | points: Int {
   full           | 2  // The report gives this cause exactly.
@@ -16,8 +17,7 @@ pub data Ruling { cause: Cause, credit: Credit }
 // The acts in `rulings` are the ones found responsible. Those in `cleared` were wrongly blamed.
 pub data Verdict { rulings: List<Ruling>, cleared: List<Size> }
 
-// A pair in the report has its earlier act first, as a real one does.
-pub fn weigh(evening: Evening, report: [Cause]) -> Verdict {
+pub fn weigh(evening: Evening, report: Report) -> Verdict {
   // Whatever the report says, nobody is found responsible for an act with no path to the soaking.
   claim every ruling in result.rulings {
     every act in ruling.cause.acts() { causes.has_path(evening.world, act, Detail.soaking.fact()) }
@@ -25,14 +25,15 @@ pub fn weigh(evening: Evening, report: [Cause]) -> Verdict {
 
   claim result.rulings.size == evening.causes.size
   claim every index, ruling in result.rulings {
-    ruling.cause == evening.causes[index] and (ruling.credit == :full) == report.has(ruling.cause)
+    ruling.cause == evening.causes[index]
+      and (ruling.credit == :full) == report.findings.has(ruling.cause)
   }
 
   claim every act in result.cleared { not evening.causes.any(cause => cause.acts().has(act)) }
 
-  blamed = report.flat_map(finding => finding.acts())
+  blamed = report.findings.flat_map(finding => finding.acts())
   rulings = evening.causes.map(cause => {
-    credit: Credit = if report.has(cause) {
+    credit: Credit = if report.findings.has(cause) {
       :full
     } else if cause.acts().any(act => blamed.has(act)) {
       :half
