@@ -76,6 +76,11 @@ pub fn Evening.saw(self, person: Person, detail: Detail) -> Bool {
   @happened(detail) and @parts[detail.fact()].witnesses.has(person)
 }
 
+// Whether the act is part of a cause.
+pub spec fn Evening.is_guilty(self, act: Size) -> Bool {
+  any cause in @causes { causes.has_act(cause, act) }
+}
+
 // What this person saw other people do.
 pub fn Evening.acts_seen_by(self, person: Person) -> List<Detail> {
   Detail.all.filter(detail => detail.is_act() and @saw(person, detail) and @doer(detail) != person)

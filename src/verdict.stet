@@ -1,5 +1,5 @@
 // Weighs the player's report against the real causes.
-import ./causes { Cause }
+import ./causes { Cause, has_act }
 import ./details { Detail }
 import ./evening { Evening }
 import ./report { Report }
@@ -29,9 +29,26 @@ pub fn weigh(evening: Evening, report: Report) -> Verdict {
       and (ruling.credit == :full) == report.findings.has(ruling.cause)
   }
 
-  claim every act in result.cleared { not evening.causes.any(cause => cause.acts().has(act)) }
+  // A cause is missed only if none of its acts is blamed. Anything in between gets half credit.
+  claim every ruling in result.rulings {
+    (ruling.credit == :missed) == every act in ruling.cause.acts() { not report.blames(act) }
+  }
+
+  // The right pair never loses credit for being the other way round.
+  claim every ruling in result.rulings {
+    if ruling.cause is :either(first, second) { not report.findings.has(:either(second, first)) }
+  }
+
+  // Just the innocent acts that were blamed are cleared, and each is charged for once.
+  claim every act: Size {
+    result.cleared.has(act) == (report.blames(act) and not evening.is_guilty(act))
+  }
+
+  claim result.cleared.all_distinct(act => act)
 
   blamed = report.findings.flat_map(finding => finding.acts())
+  proof causes.distinct_acts_are_apart(report.findings)
+  prove every act: Size { blamed.has(act) == report.blames(act) }
   rulings = evening.causes.map(cause => {
     credit: Credit = if report.findings.has(cause) {
       :full
@@ -49,7 +66,39 @@ pub fn weigh(evening: Evening, report: Report) -> Verdict {
 }
 
 pub fn Verdict.score(self) -> Int {
+  claim result
+    == 2 * @rulings.count(ruling => ruling.credit == :full)
+      + @rulings.count(ruling => ruling.credit == :half)
+      - 2 * @cleared.size
+
   @rulings.sum(ruling => ruling.credit.points) - penalty * @cleared.size
 }
 
 pub fn Verdict.best_score(self) -> Int { Credit.full.points * @rulings.size }
+
+// No report beats the best score, and only one that states the real causes and nothing else earns
+// it.
+pub proof fn only_the_truth_earns_full_marks(evening: Evening, report: Report) {
+  require weigh(evening, report) returns _
+
+  spec verdict = weigh(evening, report)
+  spec is_the_truth = every cause: Cause { report.findings.has(cause) == evening.causes.has(cause) }
+  claim verdict.score() <= verdict.best_score()
+  claim (verdict.score() == verdict.best_score()) == is_the_truth
+
+  is_flawless = verdict.cleared.is_empty() and verdict.rulings.all(ruling => ruling.credit == :full)
+  prove (verdict.score() == verdict.best_score()) == is_flawless
+  prove if verdict.cleared.first() is some(act) { verdict.cleared.has(act) and report.blames(act) }
+  prove if is_the_truth { is_flawless }
+  prove every finding in report.findings {
+    if is_flawless { evening.causes.has(finding) }
+  } by {
+    act = match finding {
+      :alone(first) | :either(first, _) => first
+    }
+
+    prove report.blames(act) and not verdict.cleared.has(act)
+    prove evening.is_guilty(act)
+    prove every cause in evening.causes { report.findings.has(cause) }
+  }
+}

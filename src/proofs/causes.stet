@@ -53,9 +53,12 @@ proof fn undoing_less_loses_nothing(world: World, limit: Int) {
 }
 
 pub proof fn distinct_acts_are_apart(causes: [Cause]) {
-  require every cause in causes { cause.acts() returns _ }
+  require every cause in causes { cause.acts() returns _ and is_in_order(cause) }
 
-  claim if causes.flat_map(cause => cause.acts()).all_distinct(act => act) { are_apart(causes) }
+  claim causes.flat_map(cause => cause.acts()).all_distinct(act => act) == are_apart(causes)
+  claim every act: Size {
+    causes.flat_map(cause => cause.acts()).has(act) == any cause in causes { has_act(cause, act) }
+  }
 
   if causes.size > 0 { distinct_acts_are_apart(causes[..causes.size - 1]) }
 }
