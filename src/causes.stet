@@ -52,7 +52,8 @@ pub spec fn has_path(world: World, act: Size, fact: Int) -> Bool {
   }
 }
 
-spec fn is_live_link(world: World, earlier: Int, fact: Int) -> Bool {
+// Whether `earlier` is part of a way to `fact` that really happened in full.
+pub spec fn is_live_link(world: World, earlier: Int, fact: Int) -> Bool {
   0 <= fact < world.real.size and any way in world.model.rules[fact].ways {
     (any part in way { part == earlier }) and every part in way { part < fact and world.real[part] }
   }
@@ -202,16 +203,59 @@ pub fn are_complete(world: World, acts: [Size], known: [Cause], outcome: Size) -
 // Returns one chain of facts by which `act`, which is part of `cause`, led to the outcome.
 pub fn chain(world: World, cause: Cause, act: Size, outcome: Size) -> List<Size> {
   require outcome < world.real.size
+  proved require is_cause(world, cause, outcome) and has_act(cause, act)
 
-  with_act = without(world, cause.acts().filter(other => other != act))
+  claim never panics
+  claim terminates
+  claim result.first() == act and result.last() == outcome
+  claim every index in 1..result.size { is_live_link(world, result[index - 1], result[index]) }
+
+  // Each fact in it really happened, and wouldn't have without the cause.
+  claim every fact in result {
+    world.real.get(fact) == true and not survives(world, cause.acts(), fact)
+  }
+
+  partners = cause.acts().filter(other => other != act)
+  with_act = without(world, partners)
   without_act = without(world, cause.acts())
+  proof part_of_a_cause_prevents_nothing(world, cause, partners, act, outcome)
   var links: List<Size> = [outcome], fact = outcome
   while fact != act {
-    way = world.model.rules[fact].ways.first_where(way => way.all(part => with_act[part]))
-      else panic("what happened had a way")
-    fact = way.first_where(part => not without_act[part]) else panic("what was lost lost its way")
+    invariant fact <= outcome and with_act[fact] and not without_act[fact]
+    invariant links.first() == outcome and links.last() == fact
+    invariant every link in links { link <= outcome and with_act[link] and not without_act[link] }
+    invariant every index in 1..links.size { is_live_link(world, links[index], links[index - 1]) }
+    decreases fact
+
+    fact = lost_link(world, with_act, without_act, fact)
     links.push(fact)
   }
 
   links.reversed()
+}
+
+// For a fact that a rerun lost, returns an earlier one that led to it and was lost too.
+fn lost_link(world: World, before: [Bool], after: [Bool], fact: Size) -> Size {
+  require fact < world.real.size, before.size == world.real.size, after.size == world.real.size
+  proved require every other in 0..before.size {
+    if before[other] { world.real[other] }
+  }
+
+  proved require world.model.rules[fact].ways.any(way => way.all(part => before[part]))
+  proved require not world.model.rules[fact].ways.any(way => way.all(part => after[part]))
+
+  claim never panics
+  claim result < fact and is_live_link(world, result, fact) and before[result] and not after[result]
+
+  way = world.model.rules[fact].ways.first_where(way => is_whole(way, before))
+    else panic("what happened had a way")
+  way.first_where(part => not after[part]) else panic("what was lost lost its way")
+}
+
+fn is_whole(way: [Size], happened: [Bool]) -> Bool {
+  require way.all(part => part < happened.size)
+
+  claim result == every part in way { happened[part] }
+
+  way.all(part => happened[part])
 }

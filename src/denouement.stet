@@ -7,6 +7,8 @@ import ./staff { Person }
 import ./verdict { Ruling, Verdict }
 
 pub fn tell(evening: Evening, outcome: Verdict) -> List<Text> {
+  proved require outcome.rulings.all(ruling => evening.causes.has(ruling.cause))
+
   prose.sections(
     [paragraph("You gather the staff in the wet dining room, and the owner reads your report.")]
       + outcome.rulings.map(ruling => explain(evening, ruling))
@@ -27,6 +29,8 @@ pub fn describe(evening: Evening, cause: Cause) -> Text {
 }
 
 fn explain(evening: Evening, ruling: Ruling) -> List<Text> {
+  proved require evening.causes.has(ruling.cause)
+
   (label, remark) = match (ruling.credit, ruling.cause) {
     (:full, _) => ("Right:", "")
     (:half, :alone(_)) => ("Half right:", " That was a cause by itself, and not half of a pair.")

@@ -27,3 +27,24 @@ test "each cause comes with its chain" {
   expect text.contains("bass > aisle > trolley > alarm > soaking table > aisle >")
   expect text.contains("You score 3 out of 10.")
 }
+
+fn acts_of(evening: Evening) -> List<Detail> {
+  Detail.all.filter(detail => detail.is_act() and evening.happened(detail))
+}
+
+test "each guilty act has a printed chain, whose every link is real by the table of details" {
+  evening = Evening(u64(each(0..40)))
+  chains = told(evening, []).replace(" > ", ">").words().filter(word => word.has('>')).map(word => {
+    word.split('>').map(name => Detail.from_name(name) else panic("a chain is made of names"))
+  })
+
+  expect chains.map(chain => chain[0].fact()) == evening.causes.flat_map(cause => cause.acts())
+  for chain in chains {
+    expect chain.last() == :soaking and chain.all(detail => evening.happened(detail))
+    for index in 1..chain.size {
+      expect chain[index].entry.ways.any(way => {
+        way.has(chain[index - 1]) and way.all(part => evening.happened(part))
+      })
+    }
+  }
+}

@@ -62,3 +62,23 @@ pub proof fn distinct_acts_are_apart(causes: [Cause]) {
 
   if causes.size > 0 { distinct_acts_are_apart(causes[..causes.size - 1]) }
 }
+
+proof fn part_of_a_cause_prevents_nothing(
+  world: World,
+  cause: Cause,
+  undone: [Size],
+  spared: Size,
+  outcome: Size,
+) {
+  require outcome < world.real.size, is_cause(world, cause, outcome), has_act(cause, spared)
+  require every act in undone { has_act(cause, act) and act != spared }
+
+  claim survives(world, undone, outcome)
+
+  undoing_less_loses_nothing(world, outcome + 1)
+  if undone.is_empty() {
+    rerun_leaves_survivors(world, undone, world.real, outcome + 1)
+  } else {
+    prove has_act(cause, undone[0])
+  }
+}
