@@ -81,6 +81,20 @@ pub spec fn Evening.is_guilty(self, act: Size) -> Bool {
   any cause in @causes { causes.has_act(cause, act) }
 }
 
+// Undoing an innocent act makes no difference to the soaking, whichever acts are undone with it.
+pub proof fn an_innocent_act_makes_no_difference(
+  evening: Evening,
+  act: Size,
+  others: List<Size>,
+  with_act: List<Size>,
+) {
+  require is_real_act(evening.world, act), not evening.is_guilty(act)
+  require others.all(other => is_real_act(evening.world, other)), with_act == others + [act]
+
+  claim causes.survives(evening.world, with_act, Detail.soaking.fact())
+    == causes.survives(evening.world, others, Detail.soaking.fact())
+}
+
 // What this person saw other people do.
 pub fn Evening.acts_seen_by(self, person: Person) -> List<Detail> {
   Detail.all.filter(detail => detail.is_act() and @saw(person, detail) and @doer(detail) != person)
