@@ -22,6 +22,29 @@ pub data Story { beats: List<Beat>, is_soaked: Bool }
 
 pub fn imagine(evening: Evening, question: WhatIf) -> Story {
   spec named = question.flipped.map(detail => detail.fact())
+  spec rerun = evening.world.what_if(named, question.kept.map(detail => detail.fact()))
+
+  // It tells the rerun truly, and leaves out no change and no detail of the question.
+  claim every beat in result.beats { beat.happens == rerun[beat.detail.fact()] }
+  claim every detail: Detail {
+    if rerun[detail.fact()] != evening.happened(detail)
+        or question.flipped.has(detail)
+        or question.kept.has(detail) {
+      result.beats.any(beat => beat.detail == detail)
+    }
+  }
+
+  // Each detail of the question goes as it was asked to, and only a change is told as one.
+  claim every beat in result.beats {
+    (beat.turn is :flipped) == question.flipped.has(beat.detail)
+      and (beat.turn is :kept)
+        == (question.kept.has(beat.detail) and not question.flipped.has(beat.detail))
+      and (beat.turn is :flipped | :changed) == (beat.happens != evening.happened(beat.detail))
+  }
+
+  // It ends by saying whether the banquet is soaked.
+  claim result.is_soaked == rerun[Detail.soaking.fact()]
+  claim result.beats.last() is some(ending) and ending.detail == :soaking
 
   // The story departs from the real evening only in what depends on the named details.
   claim every beat in result.beats {
@@ -34,6 +57,7 @@ pub fn imagine(evening: Evening, question: WhatIf) -> Story {
     question.kept.map(detail => detail.fact()),
   )
 
+  proof details.all_are_in_order()
   beats = Detail.all.filter_map(detail => {
     turn = try turn_of(evening, question, other, detail)
     Beat { detail, happens: other[detail.fact()], turn }

@@ -20,6 +20,20 @@ fn expect_faithful(evening: Evening, question: WhatIf) {
       expect text.contains("{prose.clause(evening, detail, would)} [{detail.name}]")
     }
   }
+
+  expect Detail.all.filter_map(detail => text.find_bytes("[{detail.name}]")).is_sorted()
+
+  // The manager only saves the day if there's an alarm to cancel, and the question leaves it to
+  // them.
+  endings = if happens(evening, question, :soaking) {
+    wet_endings
+  } else if happens(evening, question, :alarm) and not question.flipped.has(:soaking) {
+    close_calls
+  } else {
+    dry_endings
+  }
+
+  expect endings.any(ending => text.ends_with(ending))
 }
 
 test "a story tells all that one detail would have changed, and nothing false" {
