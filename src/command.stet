@@ -113,6 +113,13 @@ fn decide_what_if(changes: [Wish], keeps: [Wish], evening: Evening) -> Command {
     }
   }
 
+  // "In fact, …" is only said of a detail that was asked to go the way that it really went.
+  claim if fails AlreadySo(already) {
+    changes.any(
+      wish => wish.detail == already.detail and wish.happens == evening.happened(wish.detail)
+    )
+  }
+
   question = WhatIf { flipped: details_of(changes), kept: details_of(keeps) }
   if question.kept.any(detail => question.flipped.has(detail)) { fail Confusion.flipped_and_kept }
   if changes.any(wish => wish.happens is none) or keeps.any(wish => wish.happens is none) {

@@ -3,7 +3,7 @@ import ./causes { Cause }
 import ./command { AlreadySo, Command, Confusion }
 import ./denouement
 import ./details { Detail }
-import ./evening { Evening }
+import ./evening { Evening, is_real_act }
 import ./interview
 import ./naming { Unclear }
 import ./prose { headed, paragraph, sections }
@@ -20,6 +20,19 @@ pub type Game {
   trials: List<Trial> = [],
   report: Report = Report(),
   offered: WhatIf? = none,  // A guess that was just read back, and is waiting for a "yes".
+}
+  // Only an act that's in the notebook and really happened is ever blamed.
+  claim every act: Size {
+    if @report.blames(act) { can_blame(@evening, @known, act) }
+  }
+
+  // The notes give the true ending of each what-if.
+  claim every trial in @trials {
+    if story.imagine(@evening, trial.question) returns tale { tale.is_soaked == trial.is_soaked }
+  }
+
+spec fn can_blame(evening: Evening, known: Set<Detail>, act: Size) -> Bool {
+  is_real_act(evening.world, act) and known.has(Detail.all[act])
 }
 
 // A what-if that the player has asked, and how it ended.
@@ -96,6 +109,27 @@ pub fn Game.respond(edit self, line: Str) -> List<Text> {
     if order is some(:guess(_) | :no | :submit) or (order is some(:yes) and old @offered is none) {
       has_same_papers(self, old self)
     }
+  }
+
+  // "In fact, …" adds its detail to the notes, and leaves the rest of them and the report alone.
+  claim every command.parse failed failure {
+    if failure is AlreadySo(already) {
+      @report == old @report and @trials == old @trials and every detail: Detail {
+        @known.has(detail) == (detail == already.detail or (old @known).has(detail))
+      }
+    }
+  }
+
+  // Only a blame or a withdraw changes the report.
+  claim @report == old @report or command.parse returned some(:blame(_) | :withdraw(_))
+
+  // The answer is only given for a report that's handed in, and it's that report that's weighed.
+  claim before verdict.weigh(weighed_against, weighed) {
+    identical(weighed_against, old @evening)
+      and weighed == old @report
+      and any command.parse returned some(order) {
+        order is :give_up or (order is :submit and not weighed.findings.is_empty())
+      }
   }
 
   if line.is_blank() { return [] }
@@ -176,6 +210,8 @@ fn Game.what_if(edit self, question: WhatIf) -> List<Text> {
 }
 
 fn Game.read_back(edit self, question: WhatIf) -> List<Text> {
+  claim identical(self, Game { ..old self, offered: question })
+
   @offered = question
   changes = question.flipped.map(detail => {
     "{prose.clause(@evening, detail, not @evening.happened(detail))} {prose.tag(detail)}"
@@ -204,15 +240,34 @@ fn Trial.summary(self) -> List<Text> {
 fn Game.blame(edit self, findings: [Cause]) -> List<Text> {
   proved require findings.all(causes.is_in_order)
 
-  for act in findings.flat_map(finding => finding.acts()) {
+  proof details.all_are_in_order()
+  acts = findings.flat_map(finding => finding.acts())
+  for index, act in acts {
+    invariant every earlier in acts[..index] { can_blame(@evening, @known, earlier) }
+
     if @objection_to_blaming(Detail.all[act]) is some(objection) { return paragraph(objection) }
   }
 
-  for finding in findings { @report.blame(finding) }
+  prove every finding in findings {
+    every act: Size {
+      if causes.has_act(finding, act) { acts.has(act) }
+    }
+  }
+
+  for finding in findings {
+    invariant every act: Size {
+      if @report.blames(act) { can_blame(@evening, @known, act) }
+    }
+
+    @report.blame(finding)
+  }
+
   @read_report()
 }
 
 fn Game.objection_to_blaming(self, detail: Detail) -> Text? {
+  claim (result is none) == can_blame(@evening, @known, detail.fact())
+
   if not @known.has(detail) {
     "You've heard nothing about {prose.tag(detail)} yet."
   } else if not detail.is_act() {

@@ -267,3 +267,26 @@ test "a plain question runs at once, just as its name would" {
     "=> Changing [{name}]: {if name == "lamp" { "dry" } else { "still soaked" }}."
   )
 }
+
+test "being set straight adds one note, and leaves the report and the what-ifs alone" {
+  var game = Game(Evening(7))
+  _ = game.say("what if lamp")
+  report = game.say("blame lamp")
+  notes = game.respond("notes")
+  expect game.say("what if the jug had been under the lamp").starts_with("In fact,")
+  expect game.respond("notes") == notes
+
+  expect game.say("what if no cloche and the door had been open").starts_with("In fact, Marta")
+  expect game.respond("notes").filter(line => line.has('[') and not notes.has(line)) is [added]
+    and added.contains("[door]")
+  expect game.say("report") == report and report.contains("[lamp]")
+}
+
+test "words that fit several details get a choice, and change nothing" {
+  var game = well_informed()
+  _ = game.say("blame door")
+  before = game
+  expect game.say("{each("blame", "withdraw", "what if", "ask Marta about")} door window")
+    == "Do you mean [door] or [window]? Ask again with the word in brackets."
+  expect game == before
+}
