@@ -290,3 +290,68 @@ test "words that fit several details get a choice, and change nothing" {
     == "Do you mean [door] or [window]? Ask again with the word in brackets."
   expect game == before
 }
+
+// Few details of evening 7, so that moves often overlap. They're two lone causes, a pair, two
+// innocent acts, an act that never happened, and a mishap.
+type Pick = cards | wine | bass | table | napkin | kirsch | rum | din
+
+type Move = learn(Pick) | blame(Pick, Pick) | blame_pair(Pick, Pick) | withdraw(Pick)
+
+// The names in each finding that's on the screen.
+fn Game.findings_shown(edit self) -> List<Set<Pick>> {
+  @say("report").split_text(" - ").list()[1..].map(finding => {
+    Set.of(Pick.all.filter(pick => finding.contains("[{pick.name}]")))
+  })
+}
+
+// The rule for points in README.md.
+fn points_for(findings: [Set<Pick>]) -> Int {
+  var points = -2 * [Pick.napkin, :kirsch].count(act => findings.any(finding => finding.has(act)))
+  for cause in [Set.of([Pick.cards]), Set.of([Pick.wine]), Set.of([Pick.bass, :table])] {
+    if findings.has(cause) {
+      points += 2
+    } else if findings.any(finding => finding.has_any(cause)) {
+      points += 1
+    }
+  }
+
+  points
+}
+
+test "the report and the score on the screen agree with a plain model" (
+  is_informed: Bool,
+  moves: List<Move>,
+) {
+  var game = if is_informed { well_informed() } else { Game(Evening(7)) }
+  var findings = List<Set<Pick>>()
+  for move in moves {
+    notes = game.say("notes")
+    blamable = Pick.all.filter(pick => pick is not :rum | :din and notes.contains("[{pick.name}]"))
+    match move {
+      :learn(pick) => _ = game.say("what if {pick.name}")
+      :blame(first, second) => {
+        _ = game.say("blame {first.name} and {second.name}")
+        if blamable.has(first) and blamable.has(second) {
+          findings.retain(finding => not finding.has(first) and not finding.has(second))
+          for act in Set.of([first, second]) { findings.push(Set.of([act])) }
+        }
+      }
+      :blame_pair(first, second) => {
+        _ = game.say("blame {first.name} or {second.name}")
+        if blamable.has(first) and blamable.has(second) and first != second {
+          findings.retain(finding => not finding.has(first) and not finding.has(second))
+          findings.push(Set.of([first, second]))
+        }
+      }
+      :withdraw(pick) => {
+        _ = game.say("withdraw {pick.name}")
+        findings.retain(finding => not finding.has(pick))
+      }
+    }
+
+    shown = game.findings_shown()
+    expect shown.size == findings.size and findings.all(finding => shown.has(finding))
+  }
+
+  expect game.say("give up").contains("You score {points_for(findings)} out of 10.")
+}
