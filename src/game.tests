@@ -35,6 +35,25 @@ test "a what-if leaves the real evening in the notebook, and in what the staff s
 // Evening 7, with everything in the notebook.
 fn well_informed() -> Game { Game { evening: Evening(7), known: Set.of(Detail.all) } }
 
+test "the notebook gives each detail as it really was, under the right heading" {
+  var game = well_informed()
+  _ = game.say("what if lamp and rain")
+  (went_on, rest) = game.say("notes").cut_text("What didn't go wrong")
+  for detail in Detail.all {
+    happened = game.evening.happened(detail)
+    section = if happened { went_on } else { rest else panic("not everything happens") }
+    label = if game.evening.doer(detail) is some(doer) {
+      "* [{detail.name}] {doer.title}"
+    } else {
+      "[{detail.name}]"
+    }
+
+    words = if happened { detail.entry.yes } else { detail.entry.no }
+    expect section.contains("{detail.entry.time} {label} {words}")
+    expect went_on.contains("[{detail.name}]") == happened
+  }
+}
+
 test "only an act that's known to have happened can be blamed" {
   var game = Game(Evening(7))
   expect game.say("blame lamp") == "You've heard nothing about [lamp] yet."

@@ -7,13 +7,17 @@ fn described(speech: Str, happened: Bool) -> List<Detail> {
   })
 }
 
-fn expect_true_to(evening: Evening, speech: Str, told: [Detail]) {
+fn expect_true_to(evening: Evening, speaker: Person, speech: Str, told: [Detail]) {
   expect Set.of(described(speech, true)) == Set.of(told)
   expect described(speech, false) == []
   for detail in told {
     if evening.doer(detail) is some(doer) {
-      expect [doer.title, "I"].any(name => speech.contains("{name} {detail.entry.yes}"))
+      expect speech.contains("{if doer == speaker { "I" } else { doer.title }} {detail.entry.yes}")
     }
+  }
+
+  for dated in speech.split_text("At ").list()[1..] {
+    expect described(dated, true) is [detail] and dated.starts_with("{detail.entry.time}, ")
   }
 }
 
@@ -22,12 +26,14 @@ test "the words give the testimony's facts and no others" {
   for person in Person.all {
     account = testimony.account(evening, person)
     speech = speak_account(evening, person, account)
-    expect_true_to(evening, speech, account.told + [account.accusation])
+    expect_true_to(evening, person, speech, account.told + [account.accusation])
+    expect evening.doer(account.accusation) is some(accused)
+      and speech.contains("{voice(person).accuses} {accused.title}.")
 
     for subject in Detail.all {
       answer = testimony.answer(evening, person, subject)
       told = if answer.confirms { answer.told + [subject] } else { answer.told }
-      expect_true_to(evening, speak_answer(evening, person, subject, answer, none), told)
+      expect_true_to(evening, person, speak_answer(evening, person, subject, answer, none), told)
     }
   }
 }

@@ -12,7 +12,8 @@ pub data Account { told: List<Detail>, accusation: Detail }
 pub fn account(evening: Evening, person: Person) -> Account {
   claim every detail in result.told { evening.happened(detail) and evening.saw(person, detail) }
   claim evening.happened(result.accusation) and evening.saw(person, result.accusation)
-  claim evening.doer(result.accusation) != person
+  claim result.accusation.is_act() and evening.doer(result.accusation) != person
+  claim every detail in result.told { evening.doer(detail) != person }
 
   var rng = random.stream(evening.number, Int(person))
   acts = evening.acts_seen_by(person)
@@ -35,6 +36,12 @@ pub data Answer {
 pub fn answer(evening: Evening, person: Person, subject: Detail) -> Answer {
   claim if result.confirms { evening.happened(subject) and evening.saw(person, subject) }
   claim every detail in result.told { evening.happened(detail) and evening.saw(person, detail) }
+
+  // They never bring up an act of their own, and only fidget if there really is one.
+  claim every detail in result.told { evening.doer(detail) != person }
+  claim if result.is_holding_back {
+    any detail: Detail { evening.happened(detail) and evening.doer(detail) == person }
+  }
 
   background = leads(evening, subject)
   Answer {

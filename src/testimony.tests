@@ -21,6 +21,15 @@ test "a doer leaves an act out, but owns up when it's named" {
   }
 }
 
+test "somebody besides its doer confirms each act that happened" (number: u64) {
+  evening = Evening(number)
+  for act in Detail.all.filter(detail => detail.is_act() and evening.happened(detail)) {
+    expect Person.all.any(
+      person => evening.doer(act) != person and answer(evening, person, act).confirms
+    )
+  }
+}
+
 test "working back from the soaking uncovers all that happened" (number: u64) {
   evening = Evening(number)
   var known = Set.of([Detail.soaking])
