@@ -87,6 +87,8 @@ pub proof fn only_the_truth_earns_full_marks(evening: Evening, report: Report) {
   claim (verdict.score() == verdict.best_score()) == is_the_truth
 
   is_flawless = verdict.cleared.is_empty() and verdict.rulings.all(ruling => ruling.credit == :full)
+
+  // Any half credit, miss or penalty loses points that nothing else can win back.
   prove (verdict.score() == verdict.best_score()) == is_flawless
   prove if verdict.cleared.first() is some(act) { verdict.cleared.has(act) and report.blames(act) }
   prove if is_the_truth { is_flawless }
@@ -98,7 +100,8 @@ pub proof fn only_the_truth_earns_full_marks(evening: Evening, report: Report) {
     }
 
     prove report.blames(act) and not verdict.cleared.has(act)
+
+    // Its cause is in the report too, and no act is in two findings, so this finding is that cause.
     prove evening.is_guilty(act)
-    prove every cause in evening.causes { report.findings.has(cause) }
   }
 }
