@@ -2,7 +2,7 @@
 
 ## Open questions
 - **Should "In fact, …" add its detail to the notes?** It does, since it's taken as an answer that
-  tells a fact, and not as a refusal.
+  tells a fact, and not as a refusal. It leaves the report alone.
 - **Should `ask`, `blame` and `withdraw` read back a guess too?** They go by the best keyword match.
   A denial or an exception is known by a list of words, so an unusual one, such as "blame lamp and
   pardon cloche", still names both acts.
