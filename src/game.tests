@@ -374,3 +374,10 @@ test "the report and the score on the screen agree with a plain model" (
 
   expect game.say("give up").contains("You score {points_for(findings)} out of 10.")
 }
+
+test "a window that I ask not to be opened stays closed" {
+  var game = Game(Evening(7))
+  reply = game.say("what if the door hadn't been propped open or the window opened?")
+  expect game.trials == []
+  expect reply.starts_with("Do you mean")
+}
