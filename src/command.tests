@@ -250,3 +250,57 @@ test "one detail in doubt leaves the whole question unsettled" {
     "Felix hadn't lent the ladder or opened the window",
   ])
 }
+
+// The way that the game takes the detail to be asked for, if it asks nothing back.
+fn way_taken(question: Str, detail: Detail, evening: Evening) -> Bool? {
+  order = parse("what if {question}", evening, Set.of(Detail.all)) catch e {
+    return if e is AlreadySo(already) and already.detail == detail {
+      evening.happened(detail)
+    } else {
+      none
+    }
+  }
+
+  if order is some(:what_if(asked)) and asked.flipped.has(detail) {
+    not evening.happened(detail)
+  } else {
+    none
+  }
+}
+
+// Evening 7's door really was open, so each frame asks for a change, and denies X along with it.
+test "an act that shares a denial with another phrase is never taken to happen" {
+  evening = Evening(7)
+  frame = each(
+    "the door hadn't been open or X",
+    "the door wasn't open or X",
+    "Marta had not propped the door open or X",
+    "nobody had propped the door open, or X",
+    "X and the open door hadn't been there",
+  )
+  for act in Detail.all.filter(detail => detail.is_act() and detail != :door) {
+    doer = evening.doer(act) else panic("an act has a doer")
+    words = naming.words_of(act.entry.yes)
+    var phrases: List<Text> = [act.name, act.entry.yes, prose.clause(evening, act, true)]
+    if frame.ends_with("X") { phrases.push("had {act.entry.yes}") }
+    for word in [words[0], words[words.size - 1]] {
+      phrases.append(["the {act.name} {word}", "{doer.title}'s {word} {act.name}"])
+    }
+
+    for phrase in phrases {
+      question = frame.replace("X", phrase)
+      expect (question, way_taken(question, act, evening)) != (question, true)
+    }
+  }
+}
+
+test "a phrase with its own verb or its own denial shares neither" {
+  evening = Evening(7)
+  wishes = [(Detail.door, false), (Detail.window, true)]
+  expect_granted("the door hadn't been open and the window had been opened", wishes, evening)
+  expect_granted("Felix had opened the window, or Marta hadn't propped the door", wishes, evening)
+  expect_granted("no door and Felix opened the window", wishes, evening)
+  for question in ["lamp and the door hadn't been open", "the door wasn't open and no lamp"] {
+    expect_granted(question, [(:door, false), (:lamp, false)], evening)
+  }
+}
