@@ -37,7 +37,9 @@
   stands for its happening, unless it's named for what went missing, as [brandy] is.
 - Names with nothing between them, as in `what if heat lamp`, describe one detail, and must settle it.
 - Bare names may come before described details, and go the other way. A phrase that might share
-  another's verb or denial is unsettled, as in `no lamp or window` and `lamp, not cloche`.
+  another's verb or denial is unsettled, as in `no lamp or window` and `lamp, not cloche`. Beside a
+  denied verb, such as "hadn't been", a phrase needs its own "had" or "was", or its own denial. A bare
+  name there is settled only if it asks for its detail not to happen.
 - If any detail of a settled question was already so, the reply gives the earliest, and no story.
 - A line of only punctuation isn't blank, so it drops a read-back.
 - Words that fit a detail only loosely, or fit several, get a question back and change nothing.

@@ -14,6 +14,7 @@ pub fn changes_in(words: [Text], evening: Evening, known: Set<Detail>) -> List<W
     words.all(word => word is "and" | "or" | "," | "the" or Detail.from_name(word) is not none)
   phrases = phrases_in(words, evening)
   name_count = if is_only_names { phrases.size } else { count_leading_names(phrases) }
+  has_denied_verb = phrases.any(phrase => denies_a_verb(phrase))
 
   var wishes = List<Wish>(), follows_denial = false
   for index, phrase in phrases {
@@ -21,8 +22,13 @@ pub fn changes_in(words: [Text], evening: Evening, known: Set<Detail>) -> List<W
     happens: Bool? = if not is_settled {
       none
     } else if index < name_count {
-      not evening.happened(detail)
-    } else if phrases.size == 1 or stands_alone(phrase, detail, follows_denial) {
+      // In "rain and the lamp hadn't been there", the denial may reach the rain.
+      if has_denied_verb and not evening.happened(detail) {
+        none
+      } else {
+        not evening.happened(detail)
+      }
+    } else if phrases.size == 1 or stands_alone(phrase, detail, follows_denial, has_denied_verb) {
       way_of(phrase, detail)
     } else {
       none
@@ -83,21 +89,55 @@ fn count_leading_names(phrases: [[Text]]) -> Int {
 }
 
 // Whether one of several phrases means what it would alone, with no verb or denial from another.
-fn stands_alone(phrase: [Text], detail: Detail, follows_denial: Bool) -> Bool {
-  if phrase == words_of(detail.entry.yes) or phrase == words_of(detail.entry.no) { return true }
-
+fn stands_alone(
+  phrase: [Text],
+  detail: Detail,
+  follows_denial: Bool,
+  has_denied_verb: Bool,
+) -> Bool {
   // "Lamp, not cloche" may be meant to leave the cloche alone.
-  if phrase[0] is "not" | "instead" { return false }
-  if is_clause(phrase) { return true }
+  if phrase[0] is "not" | "instead" and not is_description(phrase) { return false }
+  if has_denial(phrase.first_items(2)) or has_own_verb(phrase) { return true }
 
-  // In "Felix hadn't lent the ladder and opened the window", the denial may reach the window.
-  if follows_denial and not is_article(phrase[0]) { return false }
+  // In "the door hadn't been propped or the window opened", the denial reaches the window.
+  if has_denied_verb { return false }
+
+  // So it may in "nobody lent the ladder and opened the window", where the subject is shared.
+  has_subject = is_article(phrase[0])
+    or is_subject(phrase, 0)
+    or (is_description(phrase) and not detail.is_act())
+  if follows_denial and not has_subject { return false }
+  if is_description(phrase) or is_clause(phrase) { return true }
 
   // In "the extra table and the bass had been stowed", the table is only a subject.
   is_noun = root(phrase[phrase.size - 1]) == root(detail.name)
     and not phrase[1..].any(word => is_article(word))
   not is_noun
 }
+
+// Whether the phrase has a verb such as "hadn't been", which another phrase could borrow. One of
+// the game's own descriptions is complete as it is.
+fn denies_a_verb(phrase: [Text]) -> Bool {
+  has_denial(phrase) and phrase.any(word => auxiliaries.has(word)) and not is_description(phrase)
+}
+
+// Whether the phrase begins with a subject and its own verb, as "the window had been opened" does.
+fn has_own_verb(phrase: [Text]) -> Bool {
+  phrase[..phrase.find(",") else phrase.size].find_where(word => auxiliaries.has(word)) is some(at)
+    and at > 0
+}
+
+// Whether the word at that place is a pronoun or a person. In "Ravi's wine", Ravi only owns it.
+fn is_subject(phrase: [Text], at: Size) -> Bool {
+  pronouns.has(phrase[at])
+    or (Person.from_name(phrase[at]) is not none and phrase[at + 1..] is not ["s", ..])
+}
+
+fn is_description(phrase: [Text]) -> Bool { descriptions.has(phrase.join(" ")) }
+
+const descriptions: Set<Text> = Set.of(Detail.all.flat_map(detail => {
+  [detail.entry.yes, detail.entry.no].map(description => words_of(description).join(" "))
+}))
 
 fn is_article(word: Str) -> Bool { word is "the" | "a" | "an" }
 
@@ -207,9 +247,11 @@ table particle_partner(detail: Detail) -> Str? {
 
 // Whether the phrase says something, rather than only pointing to a thing.
 fn is_clause(phrase: [Text]) -> Bool {
-  phrase.any(
-    word => clause_words.has(word) or denials.has(word) or Person.from_name(word) is not none
-  )
+  for at, word in phrase {
+    if clause_words.has(word) or denials.has(word) or is_subject(phrase, at) { return true }
+  }
+
+  false
 }
 
 // Each detail's words, by their roots. One leans above 0 if it speaks for the detail's happening,
@@ -246,10 +288,16 @@ fn terms_of(words: [Text]) -> List<Term> {
   terms
 }
 
-const clause_words: Set<Text> = Set.of(words_of("""
-  anybody anyone are aren be been could couldn d did didn do does doesn don had hadn has hasn have
-  haven he i is isn it she somebody someone there they ve was wasn we were weren would wouldn you
+const auxiliaries: Set<Text> = Set.of(words_of("""
+  are aren arent could couldn couldnt d did didn didnt does doesn doesnt don dont had hadn hadnt has
+  hasn hasnt haven havent is isn isnt was wasn wasnt were weren werent would wouldn wouldnt
   """))
+
+const pronouns: Set<Text> =
+  Set.of(words_of("anybody anyone he i it she somebody someone there they we you"))
+
+const clause_words: Set<Text> =
+  auxiliaries.union(pronouns).union(Set.of(words_of("be been do have ve")))
 
 // Unlike the filler that a guess skips, these can't tell one detail or one way from another.
 const small_words: Set<Text> = clause_words.union(Set.of(words_of("""
