@@ -381,3 +381,10 @@ test "a window that I ask not to be opened stays closed" {
   expect game.trials == []
   expect reply.starts_with("Do you mean")
 }
+
+test "closing the window instead doesn't open it" {
+  var game = Game(Evening(7))
+  reply = game.say("what if Felix had instead closed the window?")
+  expect game.trials == []
+  expect reply.starts_with("Do you mean")
+}
