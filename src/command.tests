@@ -304,3 +304,28 @@ test "a phrase with its own verb or its own denial shares neither" {
     expect_granted(question, [(:door, false), (:lamp, false)], evening)
   }
 }
+
+// Each frame has a denial that says nothing against "the NAME had been WORD".
+test "a denial of something else never reverses a question" {
+  evening = Evening(7)
+  frames = [
+    "the NAME had instead been WORD",
+    "instead the NAME had been WORD",
+    "the NAME had been WORD instead",
+    "the NAME that wasn't WORD had been WORD",
+    "the NAME nobody had WORD was WORD",
+    "without DOER the NAME had been WORD",
+    "instead of DOER the NAME had been WORD",
+  ]
+  for detail in Detail.all {
+    doer = evening.doer(detail)?.title else "it"
+    for word in Set.of(naming.words_of("{detail.entry.yes} {detail.entry.no}")) {
+      if word.size <= 3 or grammar.words().has(word) { continue }
+      way = way_taken("the {detail.name} had been {word}", detail, evening) else continue
+      for frame in frames {
+        question = frame.replace("NAME", detail.name).replace("WORD", word).replace("DOER", doer)
+        expect (question, way_taken(question, detail, evening)) != (question, not way)
+      }
+    }
+  }
+}
