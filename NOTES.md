@@ -32,7 +32,9 @@
 - Words settle a detail if they're just its name, or if no other detail has them all. Without its
   name, that takes two words besides other details' names and "on", "off", "up" or "down".
 - They settle the way if those that tell its descriptions apart all agree, with one denial at most.
-  A word that could go either way, such as "left", doesn't count.
+  A word that could go either way, such as "left", doesn't count. An "instead" with no "of" leaves the
+  way unsettled, and so does a denial that another verb follows, as in `the window that wasn't open
+  had been open`.
 - `what if no lamp` asks for the detail not to happen, whichever it is. In a sentence, the name alone
   stands for its happening, unless it's named for what went missing, as [brandy] is.
 - Names with nothing between them, as in `what if heat lamp`, describe one detail, and must settle it.

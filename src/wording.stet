@@ -123,8 +123,7 @@ fn denies_a_verb(phrase: [Text]) -> Bool {
 
 // Whether the phrase begins with a subject and its own verb, as "the window had been opened" does.
 fn has_own_verb(phrase: [Text]) -> Bool {
-  phrase[..phrase.find(",") else phrase.size].find_where(word => auxiliaries.has(word)) is some(at)
-    and at > 0
+  before_comma(phrase).find_where(word => auxiliaries.has(word)) is some(at) and at > 0
 }
 
 // Whether the word at that place is a pronoun or a person. In "Ravi's wine", Ravi only owns it.
@@ -177,7 +176,7 @@ const names: Map<Text, Detail> = Map.of(Detail.all, detail => (root(detail.name)
 // Whether the phrase asks for the detail to happen. All of its words that lean have to agree.
 fn way_of(phrase: [Text], detail: Detail) -> Bool? {
   denial_count = phrase.count(word => denials.has(word))
-  if denial_count > 1 { return none }
+  if denial_count > 1 or has_stray_denial(phrase) { return none }
 
   // "Dessert not cloche" sets one name against another, though both words are the cloche's.
   if phrase.find("not") is some(at)
@@ -202,6 +201,20 @@ fn way_of(phrase: [Text], detail: Detail) -> Bool? {
 
   if is_denial_read and ways.keys() is [way] { way } else { none }
 }
+
+// Whether the phrase's denial may not cover the rest of its clause. A bare "instead" denies
+// nothing, and in "the window that wasn't open had been open", the denial stops at "had".
+fn has_stray_denial(phrase: [Text]) -> Bool {
+  at = phrase.find_where(word => denials.has(word)) else return false
+  rest = before_comma(phrase[at + 1..])
+  if phrase[at] == "instead" and rest is not ["of", ..] { return true }
+
+  // A subject such as "nobody" does cover the verb after it, and so does the "t" of "hadn't had".
+  if at == 0 and phrase[at] is not "without" | "instead" { return false }
+  rest.find_last_where(word => auxiliaries.has(word)) is some(verb_at) and verb_at > 0
+}
+
+fn before_comma(words: [Text]) -> [Text] { words[..words.find(",") else words.size] }
 
 // Whether the phrase has just the detail's name, or a fuller form of it, as in "no silver cloche".
 fn is_just_its_name(phrase: [Text], detail: Detail) -> Bool {
