@@ -388,3 +388,10 @@ test "closing the window instead doesn't open it" {
   expect game.trials == []
   expect reply.starts_with("Do you mean")
 }
+
+test "an alarm that isn't cancelled doesn't keep the banquet dry" {
+  var game = Game(Evening(7))
+  reply = game.say("what if the alarm hadn't been cancelled?")
+  expect game.trials == []
+  expect reply.starts_with("Do you mean")
+}
