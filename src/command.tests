@@ -329,3 +329,17 @@ test "a denial of something else never reverses a question" {
     }
   }
 }
+
+// No detail is the cancelling itself, though the descriptions of two mention it.
+test "a question about cancelling never settles whether the alarm trips" {
+  evening = Evening(7)
+  for subject in ["I had", "nobody had", "we hadn't", "there had been no one to"] {
+    for verb in ["cancel", "cancelled", "canceled", "been cancelling"] {
+      for object in ["alarm", "the alarm", "the tripped alarm", "it in thirty seconds"] {
+        for question in ["{subject} {verb} {object}", "{object} {subject} {verb}"] {
+          expect (question, way_taken(question, :alarm, evening)) is (_, none)
+        }
+      }
+    }
+  }
+}
