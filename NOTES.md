@@ -35,6 +35,7 @@
   A word that could go either way, such as "left", doesn't count. An "instead" with no "of" leaves the
   way unsettled, and so does a denial that another verb follows, as in `the window that wasn't open
   had been open`.
+- A question about cancelling the alarm is unsettled, since [alarm] is only whether it trips.
 - `what if no lamp` asks for the detail not to happen, whichever it is. In a sentence, the name alone
   stands for its happening, unless it's named for what went missing, as [brandy] is.
 - Names with nothing between them, as in `what if heat lamp`, describe one detail, and must settle it.

@@ -185,6 +185,11 @@ fn way_of(phrase: [Text], detail: Detail) -> Bool? {
     return none
   }
 
+  // Whether the alarm is cancelled doesn't say whether it trips.
+  if detail is :alarm and roots_of(phrase).has("cancel") and not is_description(phrase) {
+    return none
+  }
+
   is_by_name = is_just_its_name(phrase, detail)
   if is_by_name and not name_means_happening(phrase, detail) { return none }
 
