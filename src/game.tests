@@ -395,3 +395,15 @@ test "an alarm that isn't cancelled doesn't keep the banquet dry" {
   expect game.trials == []
   expect reply.starts_with("Do you mean")
 }
+
+test "a change that I ask for before the if isn't silently left out" {
+  var game = Game(Evening(7))
+  reply = game.say("What would have happened with no lamp if it had rained?")
+  expect game.trials == []
+  expect reply.starts_with("Do you mean")
+}
+
+test "nor is the second of two names" {
+  expect fresh_reply("what if {each("wine & measure", "[wine] [measure]")}")
+    == fresh_reply("what if wine and measure")
+}
