@@ -343,3 +343,37 @@ test "a question about cancelling never settles whether the alarm trips" {
     }
   }
 }
+
+test "a what-if that runs at once leaves out no detail that's named" {
+  (evening, known) = (Evening(7), Set.of(Detail.all))
+  frame = each(
+    "what would have happened with no X if Y",
+    "what about X, if Y",
+    "what if X & Y",
+    "what if X+Y",
+    "what if X; Y",
+    "what if X/Y",
+    "what if [X] [Y]",
+    "what if [X][Y]",
+  )
+  for second in Detail.all {
+    // A name is most easily lost beside a detail whose description has it.
+    words = naming.words_of("rain {second.entry.yes} {second.entry.no}")
+    for first in Detail.all.filter(detail => detail != second and words.has(detail.name)) {
+      line = frame.replace("X", first.name).replace("Y", second.name)
+      order = parse(line, evening, known)
+      if frame.starts_with("what if") {
+        expect (line, order)
+          == (line, parse("what if {first.name} and {second.name}", evening, known))
+      } else {
+        expect (line, order) is (_, some(:guess(_)))
+      }
+    }
+  }
+}
+
+test "words and marks around a line that name nothing make no difference" {
+  expect read(each("what happens if lamp", "What'd have changed, then, if lamp", "what if lamp;"))
+    == read("what if lamp")
+  expect read(each("/help", "help;")) == :help
+}
