@@ -39,6 +39,9 @@
 - `what if no lamp` asks for the detail not to happen, whichever it is. In a sentence, the name alone
   stands for its happening, unless it's named for what went missing, as [brandy] is.
 - Names with nothing between them, as in `what if heat lamp`, describe one detail, and must settle it.
+- "&" and "+" are read as "and", "/" as "or", and ";" as a comma. Names in brackets are always separate.
+- Between "what" and "if", anything more than "would have happened" or the like leaves a question
+  unsettled.
 - Bare names may come before described details, and go the other way. A phrase that might share
   another's verb or denial is unsettled, as in `no lamp or window` and `lamp, not cloche`. Beside a
   denied verb, such as "hadn't been", a phrase needs its own "had" or "was", or its own denial. A bare

@@ -58,8 +58,9 @@ pub fn parse(line: Str, evening: Evening, known: Set<Detail>) -> Command? {
     ["help"] => :help
     ["quit" | "exit"] => :quit
     ["ask" | "question" | "interview" | "talk", ..] => parse_question(words[1..], evening, known)
-    ["what", ..] if words.find("if") is some(at) => parse_what_if(words[at + 1..], evening, known)
-    ["whatif" | "suppose" | "if", ..] => parse_what_if(words[1..], evening, known)
+    ["what", ..] if words.find("if") is some(at) =>
+      parse_what_if(words[1..at], words[at + 1..], evening, known)
+    ["whatif" | "suppose" | "if", ..] => parse_what_if([], words[1..], evening, known)
     ["blame" | "accuse", ..] => parse_blame(words[1..], evening, known)
     ["withdraw", ..] => parse_withdraw(words[1..], evening, known)
     [first, ..] if Person.from_name(first) is not none => parse_question(words, evening, known)
@@ -87,14 +88,18 @@ fn parse_question(words: [Text], evening: Evening, known: Set<Detail>) -> Comman
   }
 }
 
-// Reads "rum and measure", or "rum but not splash".
-fn parse_what_if(words: [Text], evening: Evening, known: Set<Detail>) -> Command {
+// Reads "rum and measure", or "rum but not splash". `lead_in` came between "what" and "if".
+fn parse_what_if(lead_in: [Text], words: [Text], evening: Evening, known: Set<Detail>) -> Command {
   claim if succeeds { result is :what_if(_) | :guess(_) }
 
   parts = words.split_where(word => word == "but")
   if parts[1..].any(part => part is not ["not", ..]) { fail Confusion.stray_but }
 
-  changes = wording.changes_in(parts[0], evening, known)
+  var changes = wording.changes_in(parts[0], evening, known)
+  if not wording.only_asks_what_happens(lead_in) {
+    for edit change in changes { change.happens = none }
+  }
+
   keeps = parts[1..].flat_map(part => wording.keeps_in(part[1..], evening, known))
   decide_what_if(changes, keeps, evening)
 }

@@ -5,9 +5,23 @@ import ./staff { Person }
 
 const word_breaks = ascii_set_where(c => not (c.is_letter() or c.is_digit() or c == ','))
 
-// Splits a line into lower-case words. A comma counts as a word.
+// Marks that come between two names, and the word that each stands for.
+const joiners: List<(Str, Str)> = [
+  ("&", "and"),
+  ("+", "and"),
+  ("/", "or"),
+  (";", ","),
+  ("] [", ","),
+  ("][", ","),
+]
+
+const outer_marks = ascii_set(" \t&+/;")
+
+// Splits a line into lower-case words. A comma counts as a word, and so does each of `joiners`.
 pub fn words_of(line: Str) -> List<Text> {
-  plain = line.lower_ascii().replace("’", "'").replace(",", " , ")
+  var plain = line.trim_chars(outer_marks).lower_ascii().replace("’", "'").replace(",", " , ")
+  for (mark, word) in joiners { plain = plain.replace(mark, " {word} ") }
+
   plain.split_in(word_breaks).filter(word => not word.is_empty()).map(word => "{word}")
 }
 

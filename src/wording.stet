@@ -59,6 +59,14 @@ pub fn keeps_in(words: [Text], evening: Evening, known: Set<Detail>) -> List<Wis
   wishes
 }
 
+// Whether the words between "what" and "if" suppose nothing themselves, as in "would have
+// happened".
+pub fn only_asks_what_happens(words: [Text]) -> Bool {
+  not has_denial(words) and asking_words.has_all(roots_of(words))
+}
+
+const asking_words: Set<Text> = roots_of(words_of("banquet change different happen then will"))
+
 // A comma in a sentence also begins a phrase, if the words around it belong to different details.
 fn phrases_in(words: [Text], evening: Evening) -> List<[Text]> {
   var phrases = List<[Text]>()
