@@ -407,3 +407,18 @@ test "nor is the second of two names" {
   expect fresh_reply("what if {each("wine & measure", "[wine] [measure]")}")
     == fresh_reply("what if wine and measure")
 }
+
+test "each act that I list goes in the report" {
+  var game = well_informed()
+  _ = game.say("blame the place cards, the wine and the lamp")
+  expect game.report.findings == [Detail.cards, :wine, :lamp].map(act => Cause.alone(act.fact()))
+}
+
+test "a blame that takes a guess gets a question, and blames nobody" {
+  var game = well_informed()
+  reply = game.say(
+    each("blame lamp and pardon cloche", "blame lamp—not cloche", "blame Felix for cloche")
+  )
+  expect game.report.findings == []
+  expect reply == "Do you mean [cloche]? Ask again with the word in brackets."
+}
