@@ -422,3 +422,55 @@ test "a blame that takes a guess gets a question, and blames nobody" {
   expect game.report.findings == []
   expect reply == "Do you mean [cloche]? Ask again with the word in brackets."
 }
+
+// Ways to point to an act.
+fn mentions_of(act: Detail, evening: Evening) -> List<Text> {
+  doer = evening.doer(act) else panic("an act has a doer")
+  [act.name, "the {act.name}", "{doer.title}'s {act.name}", prose.clause(evening, act, true)]
+}
+
+test "a list of acts is reported in full, or gets a question" {
+  evening = Evening(7)
+  acts = Detail.all.filter(detail => detail.is_act())
+  for second in acts {
+    // An act is most easily lost beside one whose description has its name.
+    words = naming.words_of("ladder {second.entry.yes} {second.entry.no}")
+    for first in acts.filter(act => act != second and words.has(act.name)) {
+      both = [first, second].sorted_by(act => act.fact())
+      for before in mentions_of(first, evening) {
+        for after in mentions_of(second, evening) {
+          for line in ["withdraw {before}, {after}", "withdraw {after}, {before}"] {
+            order = command.parse(line, evening, Set.of(Detail.all)) catch Unclear(_) { continue }
+            expect (line, order) == (line, some(Command.withdraw(both)))
+          }
+        }
+      }
+    }
+  }
+}
+
+test "a word that isn't the act's own leaves the report as it was" {
+  var game = well_informed()
+  stray = each("pardon", "acquit", "absolve", "cant", "hardly", "let", "lamp—not", "Odile")
+  for verb in ["blame", "withdraw"] {
+    report = game.report.findings
+    for act in [Detail.cards, :wine, :table, :cloche] {
+      for mention in mentions_of(act, game.evening) {
+        for line in ["{verb} lamp and {stray} {mention}", "{verb} {mention} {stray}"] {
+          _ = game.say(line)
+          expect (line, game.report.findings) == (line, report)
+        }
+      }
+    }
+
+    _ = game.say("blame lamp, cards, wine, table and cloche")
+  }
+}
+
+test "nobody is blamed for an act by the words for not doing it" {
+  var game = well_informed()
+  for act in Detail.all {
+    _ = game.say("blame {act.entry.no}")
+    expect (act, game.report.findings) == (act, [])
+  }
+}
