@@ -3,9 +3,8 @@
 ## Open questions
 - **Should "In fact, …" add its detail to the notes?** It does, since it's taken as an answer that
   tells a fact, and not as a refusal. It leaves the report alone.
-- **Should `ask`, `blame` and `withdraw` read back a guess too?** They go by the best keyword match.
-  A denial or an exception is known by a list of words, so an unusual one, such as "blame lamp and
-  pardon cloche", still names both acts.
+- **Should `ask` read back a guess too?** It goes by the best keyword match, so "Search me" may be
+  about another detail than the one that was meant. It can only add true facts to the notes.
 
 ## Rules that must always hold
 1. A what-if changes only the details that I named or said yes to, only in the way that I asked, and

@@ -157,7 +157,7 @@ fn parse_blame(words: [Text], evening: Evening, known: Set<Detail>) -> Command {
   }
 
   if naming.denies_or_excepts(words) { fail Confusion.excused_in_blame }
-  acts = naming.details_in(words, evening, known).map(act => act.fact())
+  acts = wording.acts_in(words, evening, known).map(act => act.fact())
   if not words.any(word => word is "or" | "either" | "pair") {
     return :blame(acts.map(act => Cause.alone(act)))
   }
@@ -168,5 +168,5 @@ fn parse_blame(words: [Text], evening: Evening, known: Set<Detail>) -> Command {
 
 fn parse_withdraw(words: [Text], evening: Evening, known: Set<Detail>) -> Command {
   if naming.denies_or_excepts(words) { fail Confusion.excused_in_withdraw }
-  :withdraw(naming.details_in(words, evening, known))
+  :withdraw(wording.acts_in(words, evening, known))
 }

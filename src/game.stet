@@ -74,7 +74,7 @@ const help_text = """
   words runs at once only if they settle which detail and which way, using just
   its name, its doer's name and the words that the game prints for it. Otherwise
   you get a question back. Only "but not" keeps a detail, and a blame or a
-  withdraw can't deny or except an act.
+  withdraw has to settle each act, and can't deny or except one.
 
   Staff never lie, but they leave things out, and not all that they saw
   mattered. There are several causes, and at least one is a pair. Judge what

@@ -66,20 +66,6 @@ pub fn detail_in(
   only
 }
 
-// Finds each of the details in a phrase such as "the door and the fan", in the order of time.
-pub fn details_in(words: [Text], evening: Evening, known: Set<Detail>) -> List<Detail> {
-  claim if succeeds { details.are_in_order(result) }
-
-  var named = Set<Detail>()
-  for phrase in phrases_in(words) {
-    named.add(detail_in(phrase, evening, known, is_whole: phrase.size == words.size))
-  }
-
-  proof details.all_are_in_order()
-  proof details.filter_keeps_order(Detail.all, detail => named.has(detail))
-  Detail.all.filter(detail => named.has(detail))
-}
-
 // Splits the words into a phrase for each detail.
 pub fn phrases_in(words: [Text]) -> List<[Text]> {
   // In a sentence, a comma seldom begins another detail.
@@ -103,7 +89,7 @@ const exceptions: List<Str> = [
   "but", "except", "excepting", "excepted", "exception", "exclude", "excluding", "excluded",
   "apart", "aside", "besides", "barring", "minus", "save", "unless", "rather than", "other than",
   "opposed to", "leave out", "spare the", "keep", "ignore", "ignoring", "omit", "skip", "excuse",
-  "forgive", "innocent", "blameless",
+  "forgive", "let", "innocent", "blameless",
 ]
 
 pub fn denies_or_excepts(words: [Text]) -> Bool {

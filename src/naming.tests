@@ -1,5 +1,10 @@
 fn named(phrase: Str, known: [Detail] = Detail.all) -> List<Detail> {
-  details_in(words_of(phrase), Evening(1), Set.of(known))
+  (words, evening) = (words_of(phrase), Evening(1))
+  guesses = phrases_in(words).map(part => {
+    detail_in(part, evening, Set.of(known), is_whole: part.size == words.size)
+  })
+
+  Detail.all.filter(detail => guesses.has(detail))
 }
 
 expect words_of("  What if Ravi’s RUM,door?") == ["what", "if", "ravi", "s", "rum", ",", "door"]

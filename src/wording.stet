@@ -1,14 +1,14 @@
-// Tells what the words of a what-if settle from what's only a guess at them.
+// Tells what the words of a what-if, a blame or a withdraw settle from what's only a guess at them.
 import ./details { Detail }
 import ./evening { Evening }
-import ./naming { denials, words_of }
+import ./naming { Unclear, denials, words_of }
 import ./staff { Person }
 
 // What one phrase asks of a detail. Unless the words settle both the detail and its way, `happens`
 // is none, and the detail is a best guess.
 pub data Wish { detail: Detail, happens: Bool? }
 
-// Reads the words before any "but not". Fails with `naming.Unclear` if a phrase has no best guess.
+// Reads the words before any "but not". Fails with `Unclear` if a phrase has no best guess.
 pub fn changes_in(words: [Text], evening: Evening, known: Set<Detail>) -> List<Wish> {
   is_only_names =
     words.all(word => word is "and" | "or" | "," | "the" or Detail.from_name(word) is not none)
@@ -57,6 +57,28 @@ pub fn keeps_in(words: [Text], evening: Evening, known: Set<Detail>) -> List<Wis
   }
 
   wishes
+}
+
+// Reads the acts of a blame or a withdraw, in the order of time. Fails with `Unclear` unless the
+// words settle each one.
+pub fn acts_in(words: [Text], evening: Evening, known: Set<Detail>) -> List<Detail> {
+  claim if succeeds { details.are_in_order(result) }
+
+  said = words.filter(word => word is not "either" | "pair" | "both" | "report")
+  var named = Set<Detail>()
+  for phrase in phrases_in(said, evening) {
+    Mention { detail, is_settled } = identify(phrase, evening, known, phrase.size == said.size)
+    if not is_settled or way_of(phrase, detail) == false {
+      // Offering one that the player hasn't heard of would give it away.
+      fail Unclear { candidates: if known.has(detail) { [detail] } else { [] } }
+    }
+
+    named.add(detail)
+  }
+
+  proof details.all_are_in_order()
+  proof details.filter_keeps_order(Detail.all, detail => named.has(detail))
+  Detail.all.filter(detail => named.has(detail))
 }
 
 // Whether the words between "what" and "if" suppose nothing themselves, as in "would have
@@ -163,13 +185,23 @@ fn identify(phrase: [Text], evening: Evening, known: Set<Detail>, is_whole: Bool
     // It may be by chance that only one detail has the words, as only [kirsch] has all of "the
     // dessert on the trolley". So without its name, it takes two that aren't names themselves.
     clues = roots.difference(particles).filter(word => not names.has(word))
-    is_settled = roots.has(root(detail.name)) or clues.size >= 2
+    is_settled =
+      (roots.has(root(detail.name)) or clues.size >= 2) and not lists_another(phrase, detail)
     if is_settled or (clues.size == 1 and roots.any(word => names.has(word))) {
       return Mention { detail, is_settled }
     }
   }
 
   Mention { detail: naming.detail_in(phrase, evening, known, is_whole), is_settled: false }
+}
+
+// Whether commas set another detail's name apart, as in "kirsch, the long splash".
+fn lists_another(phrase: [Text], detail: Detail) -> Bool {
+  phrase.split_where(word => word == ",").any(piece => {
+    roots_of(piece).keys().filter(word => Person.from_name(word) is none) is [only]
+      and names.get(only) is some(other)
+      and other != detail
+  })
 }
 
 // The details that every one of the roots could have come from.
