@@ -59,3 +59,17 @@ test "each cause can be shown by a what-if that keeps the understudies out" {
     }
   }
 }
+
+fn told(number: u64, flipped: List<Detail>) -> Text {
+  evening = Evening(number)
+  imagine(evening, WhatIf { flipped }).tell(evening, Set())
+}
+
+test "crates against the panel aren't why its button is easy to find" {
+  expect told(1, [:coats, :bulb])
+    .contains("[stack]. At 9:23, in this other evening, the fire panel's cancel button was easy")
+}
+
+test "nobody is an understudy for what never happened" {
+  expect not told(0, [:table, :photographer]).contains("understudy")
+}
