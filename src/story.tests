@@ -73,3 +73,48 @@ test "crates against the panel aren't why its button is easy to find" {
 test "nobody is an understudy for what never happened" {
   expect not told(0, [:table, :photographer]).contains("understudy")
 }
+
+// Checks each "So" and each "understudy" against the table of details.
+fn expect_true_reasons(evening: Evening, question: WhatIf) {
+  text = imagine(evening, question).tell(evening, Set())
+  var previous: Detail? = none
+  for sentence in text.split_text("]. ") {
+    detail = Detail.from_name(sentence.cut_last('[').1 else break) else panic("a tag is a name")
+    would = happens(evening, question, detail)
+    is_consequence = would != evening.happened(detail) and not question.flipped.has(detail)
+
+    // It stands in for something that really happened, and now doesn't.
+    stands_in = is_consequence and would and detail.entry.unless.any(other => {
+      evening.happened(other) and not happens(evening, question, other)
+    })
+
+    // The event just before completed a way to this one, or broke one that really led to it.
+    follows = is_consequence and previous is some(reason) and detail.entry.ways.any(way => {
+      is_whole_now = way.all(part => happens(evening, question, part))
+      way.has(reason)
+        and happens(evening, question, reason) != evening.happened(reason)
+        and if would { is_whole_now } else { way.all(part => evening.happened(part)) }
+    })
+
+    says_so = ["So ", "And so ", "Which meant ", "Come "].any(link => sentence.starts_with(link))
+    expect (sentence, sentence.contains("understudy")) == (sentence, stands_in)
+    expect (sentence, says_so) == (sentence, follows and not stands_in)
+    previous = detail
+  }
+}
+
+test "a story says that one thing led to another exactly when it did" {
+  evening = Evening(u64(each(0..12)))
+  for detail in Detail.all {
+    expect_true_reasons(evening, WhatIf { flipped: [detail] })
+
+    // Reasons are most easily confused when two that bear on the same detail change together.
+    near = detail.ingredients() + detail.entry.unless
+    related = Set.of(near + near.flat_map(part => part.ingredients())).keys()
+    for index, second in related {
+      for first in related[..index] {
+        expect_true_reasons(evening, WhatIf { flipped: [first, second] })
+      }
+    }
+  }
+}
