@@ -87,7 +87,7 @@ pub fn Story.tell(self, evening: Evening, known: Set<Detail>) -> Text {
     clause = prose.clause(evening, beat.detail, beat.happens)
     is_named = not known.has(beat.detail) or beat.turn is :flipped | :kept
     tag = if is_named { " {prose.tag(beat.detail)}" } else { "" }
-    sentences.push("{opening(beat, @beats[..index])} {clause}{tag}.")
+    sentences.push("{opening(beat, @beats[..index], evening)} {clause}{tag}.")
   }
 
   sentences.push(@ending())
@@ -95,17 +95,17 @@ pub fn Story.tell(self, evening: Evening, known: Set<Detail>) -> Text {
 }
 
 // The words that lead into a beat from those before it.
-fn opening(beat: Beat, earlier: [Beat]) -> Text {
+fn opening(beat: Beat, earlier: [Beat], evening: Evening) -> Text {
   time = beat.detail.entry.time
   previous = earlier.last() else {
     return "Wind the clock back to {time}. {if beat.turn is :kept { "As before," } else { "This time," }}"
   }
 
-  follows = previous.turn is :flipped | :changed and beat.detail.ingredients().has(previous.detail)
+  follows = is_a_reason(previous, beat, earlier, evening)
   match beat.turn {
     :flipped => "Suppose too that at {time},"
     :kept => "Suppose that at {time}, just as before,"
-    :changed if beat.happens and earlier.any(each => beat.detail.entry.unless.has(each.detail)) =>
+    :changed if beat.happens and beat.detail.entry.unless.any(other => evening.happened(other)) =>
       "But fate had an understudy. At {time},"
     :changed if follows and previous.detail.entry.time == time =>
       prose.vary(["So", "And so"], earlier.size)
@@ -117,6 +117,19 @@ fn opening(beat: Beat, earlier: [Beat]) -> Text {
     :unmoved => "Even then, at {time},"
     :untouched => "There the ripples died away, and at {time}"
   }
+}
+
+// Whether the change in `reason` completed a way to the beat, or broke one that really led to it.
+fn is_a_reason(reason: Beat, beat: Beat, earlier: [Beat], evening: Evening) -> Bool {
+  if reason.turn is not :flipped | :changed { return false }
+
+  beat.detail.entry.ways.any(way => {
+    way.has(reason.detail) and way.all(part => {
+      // A story leaves out no change, so what it doesn't tell went as it really did.
+      told = earlier.first_where(each => each.detail == part)?.happens
+      if beat.happens { told else evening.happened(part) } else { evening.happened(part) }
+    })
+  })
 }
 
 fn Story.ending(self) -> Text {
