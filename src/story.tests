@@ -118,3 +118,7 @@ test "a story says that one thing led to another exactly when it did" {
     }
   }
 }
+
+test "mending the castor doesn't clear the bass case and the table out of the aisle" {
+  expect told(7, [:castor]).contains("the side aisle was clear enough for the trolley [aisle]")
+}
