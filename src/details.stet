@@ -478,7 +478,7 @@ pub table Detail | entry: Entry {
       kind: :mishap,
       ways: [[:bass, :castor], [:table, :castor]],
       yes: "the side aisle was too narrow for the trolley",
-      no: "the side aisle was clear",
+      no: "the side aisle was clear enough for the trolley",
     }
   shortcut
     | Entry {
