@@ -474,3 +474,7 @@ test "nobody is blamed for an act by the words for not doing it" {
     expect (act, game.report.findings) == (act, [])
   }
 }
+
+test "the porter answers when I ask her what Benno did" {
+  expect fresh_reply("ask the porter what Benno did").starts_with("Marta leans on her mop.")
+}
