@@ -377,3 +377,17 @@ test "words and marks around a line that name nothing make no difference" {
     == read("what if lamp")
   expect read(each("/help", "help;")) == :help
 }
+
+test "whoever is mentioned first is the one who's asked" {
+  evening = Evening(7)
+  for asked in Person.all {
+    for other in Person.all {
+      for first in [asked.title, "the {asked.job}"] {
+        for second in [other.title, "the {other.job}"] {
+          line = "ask {first} whether {second} is lying"
+          expect parse(line, evening, Set()) == :interview(asked)
+        }
+      }
+    }
+  }
+}
