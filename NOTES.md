@@ -48,6 +48,7 @@
 - If any detail of a settled question was already so, the reply gives the earliest, and no story.
 - A line of only punctuation isn't blank, so it drops a read-back.
 - Words that fit a detail only loosely, or fit several, get a question back and change nothing.
+- `ask` goes to the first person that it mentions, by name or by job.
 - Staff never bring up their own acts, though they fidget, and they own up when the act is named.
   Someone else always saw it.
 - Questions and hints are unlimited and cost no points.

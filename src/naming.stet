@@ -25,13 +25,19 @@ pub fn words_of(line: Str) -> List<Text> {
   plain.split_in(word_breaks).filter(word => not word.is_empty()).map(word => "{word}")
 }
 
-// Finds a member of staff by name or by job.
+// Finds the first member of staff who's mentioned, by name or by job.
 pub fn person_in(words: [Text]) -> Person? {
+  var seen = Set<Text>()
   for word in words {
-    if Person.from_name(word) is some(person) { return person }
+    seen.add(word)
+    found = Person.all.first_where(person => {
+      person.name == word or person.job.words().all(part => seen.has(part))
+    })
+
+    if found is some(person) { return person }
   }
 
-  Person.all.first_where(person => words_of(person.job).all(word => words.has(word)))
+  none
 }
 
 // The words fit no detail, or fit `candidates` too loosely or too equally to choose.
