@@ -91,6 +91,9 @@ fn parse_question(words: [Text], evening: Evening, known: Set<Detail>) -> Comman
 // Reads "rum and measure", or "rum but not splash". `lead_in` came between "what" and "if".
 fn parse_what_if(lead_in: [Text], words: [Text], evening: Evening, known: Set<Detail>) -> Command {
   claim if succeeds { result is :what_if(_) | :guess(_) }
+  claim if succeeds {
+    any decide_what_if returned decision { decision == result }
+  }
 
   parts = words.split_where(word => word == "but")
   if parts[1..].any(part => part is not ["not", ..]) { fail Confusion.stray_but }

@@ -201,6 +201,14 @@ fn Game.ask(edit self, person: Person, subject: Detail) -> List<Text> {
 }
 
 fn Game.what_if(edit self, question: WhatIf) -> List<Text> {
+  // The story that's told, and the note that's kept, are of this evening and this very question.
+  claim before story.imagine(rerun, asked) { identical(rerun, old @evening) and asked == question }
+  claim before story.Story.tell(told, _, _) {
+    any story.imagine returned tale { tale == told }
+  }
+
+  claim @trials.any(trial => trial.question == question)
+
   tale = story.imagine(@evening, question)
   lines = paragraph(tale.tell(@evening, @known))
   trial = Trial { question, is_soaked: tale.is_soaked }
