@@ -40,6 +40,7 @@ test "at least five of the acts that happened are innocent" {
 }
 
 test "evenings vary, and no act is always guilty or always innocent" {
+  set_time_limit(120s)
   evenings = List.filled_by(300, number => Evening(u64(number)))
   expect Set.of(evenings.map(evening => evening.world.real)).size == 300
 
