@@ -5,6 +5,16 @@
   tells a fact, and not as a refusal. It leaves the report alone.
 - **Should `ask` read back a guess too?** It goes by the best keyword match, so "Search me" may be
   about another detail than the one that was meant. It can only add true facts to the notes.
+- **Should `what if no ladder` be read back?** "No" before a name asks for that detail not to happen.
+  So for one that's named for what went missing, such as [ladder], [bulb] or [brandy], it runs at once
+  with the thing still there. The alternative is to ask first for those eight.
+- **Should a bare name before a sentence be read back?** It goes the other way, so on a windy evening
+  `what if wind and the rain had set in` takes the wind away. Asking first would also hold up
+  `what if lamp and the window had been opened`.
+- **Should `what if kirsch splash` be read back?** Names with nothing between them describe one
+  detail, so it changes only [splash]. Asking first would also hold up `what if heat lamp`.
+- **Should a doer's name count as one of the two words that settle a detail?** It does, so in evening
+  7 `what if Marta had tidied the crates` runs [stack], where the player may have meant [crates].
 
 ## Rules that must always hold
 1. A what-if changes only the details that I named or said yes to, only in the way that I asked, and
@@ -46,6 +56,8 @@
   denied verb, such as "hadn't been", a phrase needs its own "had" or "was", or its own denial. A bare
   name there is settled only if it asks for its detail not to happen.
 - If any detail of a settled question was already so, the reply gives the earliest, and no story.
+- A `blame` or `withdraw` that describes an act as not done, or gives it the wrong doer, gets a
+  question back.
 - A line of only punctuation isn't blank, so it drops a read-back.
 - Words that fit a detail only loosely, or fit several, get a question back and change nothing.
 - `ask` goes to the first person that it mentions, by name or by job.
