@@ -1,20 +1,8 @@
 # Notes
 
 ## Open questions
-- **Should "In fact, …" add its detail to the notes?** It does, since it's taken as an answer that
-  tells a fact, and not as a refusal. It leaves the report alone.
-- **Should `ask` read back a guess too?** It goes by the best keyword match, so "Search me" may be
-  about another detail than the one that was meant. It can only add true facts to the notes.
-- **Should `what if no ladder` be read back?** "No" before a name asks for that detail not to happen.
-  So for one that's named for what went missing, such as [ladder], [bulb] or [brandy], it runs at once
-  with the thing still there. The alternative is to ask first for those eight.
-- **Should a bare name before a sentence be read back?** It goes the other way, so on a windy evening
-  `what if wind and the rain had set in` takes the wind away. Asking first would also hold up
-  `what if lamp and the window had been opened`.
-- **Should `what if kirsch splash` be read back?** Names with nothing between them describe one
-  detail, so it changes only [splash]. Asking first would also hold up `what if heat lamp`.
-- **Should a doer's name count as one of the two words that settle a detail?** It does, so in evening
-  7 `what if Marta had tidied the crates` runs [stack], where the player may have meant [crates].
+- **Does a story tell me how its details really went?** It's taken to, since it says of each whether
+  it changed. So against the clock too, `notes` gives them as they really were, for free.
 
 ## Rules that must always hold
 1. A what-if changes only the details that I named or said yes to, only in the way that I asked, and
@@ -24,8 +12,13 @@
 4. Nobody is found responsible for an act that had no path to the soaking.
 5. My report is weighed against all of the real causes, including pairs where either mistake would
    have been enough.
-6. Every evening can be solved by asking questions.
+6. Every evening can be solved by asking questions. Against the clock, a careful player who only
+   reads the screen can do it by 6:00 am.
 7. A line that's refused, or answered with a question, changes neither my notes nor my report.
+8. Against the clock, until the game ends, no free reply tells me anything about the evening that I
+   haven't already been told: not what happened, nor who did or would do it.
+9. The clock never runs backward or past 6:00 am, and moves only by the price of an answer that I'm
+   given.
 
 ## Other rules
 - A real cause is an act, or a pair of acts, whose undoing keeps the banquet dry while all that
@@ -37,9 +30,15 @@
   fault. An act counts even if an earlier mistake provoked it, and so does that mistake.
 - Luck is settled with the evening, so a what-if always ends the same way. Someone who was never
   inclined to an act doesn't do it when provoked.
-- A what-if may name any detail, even one that the player hasn't heard of.
+- Without the clock, a what-if may name any detail, even one that the player hasn't heard of.
+- Against the clock, a detail's name doesn't name it where it's only a word of another's description.
+  So `what if heat lamp` needs only [lamp] in the notes, and `ask Marta about heat and lamp` needs both.
+- "You've heard nothing about …" comes before any other fault in a what-if, and gives the earliest
+  unheard detail that's named or that a phrase describes best.
+- Against the clock, a doer's name only counts toward an act that's in the notes, in any command.
 - Words settle a detail if they're just its name, or if no other detail has them all. Without its
-  name, that takes two words besides other details' names and "on", "off", "up" or "down".
+  name, that takes two words besides other details' names and "on", "off", "up" or "down". A doer's
+  name counts as one, so in evening 7 `what if Marta had tidied the crates` runs [stack].
 - They settle the way if those that tell its descriptions apart all agree, with one denial at most.
   A word that could go either way, such as "left", doesn't count. An "instead" with no "of" leaves the
   way unsettled, and so does a denial that another verb follows, as in `the window that wasn't open
@@ -48,6 +47,7 @@
 - `what if no lamp` asks for the detail not to happen, whichever it is. In a sentence, the name alone
   stands for its happening, unless it's named for what went missing, as [brandy] is.
 - Names with nothing between them, as in `what if heat lamp`, describe one detail, and must settle it.
+  So `what if kirsch splash` changes only [splash].
 - "&" and "+" are read as "and", "/" as "or", and ";" as a comma. Names in brackets are always separate.
 - Between "what" and "if", anything more than "would have happened" or the like leaves a question
   unsettled.
@@ -58,13 +58,19 @@
 - If any detail of a settled question was already so, the reply gives the earliest, and no story.
 - A `blame` or `withdraw` that describes an act as not done, or gives it the wrong doer, gets a
   question back.
-- A line of only punctuation isn't blank, so it drops a read-back.
+- A line of only punctuation isn't blank, so it drops a read-back. So do `time`, and a `yes` that
+  there isn't time for.
 - Words that fit a detail only loosely, or fit several, get a question back and change nothing.
-- `ask` goes to the first person that it mentions, by name or by job.
+- `ask` goes to the first person that it mentions, by name or by job. It takes the best keyword match
+  for its subject, and reads nothing back.
 - Staff never bring up their own acts, though they fidget, and they own up when the act is named.
   Someone else always saw it.
-- Questions and hints are unlimited and cost no points.
+- Questions and hints cost no points, and without the clock they're unlimited.
+- Against the clock, I have from 10:00 pm to 6:00 am. An `ask` takes 5 minutes, a hint or a new story
+  10, and all else is free. What would end after 6:00 am is refused.
+- A summary that ends soaked names the story's understudies, even one who made no difference.
 - Only an act that's in the notebook and really happened can be blamed. Blaming it again replaces
   its earlier finding, along with its partner in a pair.
-- An empty report can't be submitted. `give up` weighs the report as it stands.
+- An empty report can't be submitted. `give up` weighs the report as it stands. Against the clock,
+  both verdicts end with the time.
 - `quit`, or the end of input, ends the game without giving away the answer. Nothing is saved.
