@@ -36,7 +36,7 @@ spec fn can_blame(evening: Evening, known: Set<Detail>, act: Size) -> Bool {
 }
 
 // A what-if that the player has asked, and how it ended.
-data Trial { question: WhatIf, is_soaked: Bool }
+data Trial { question: WhatIf, is_soaked: Bool, understudies: List<Detail> }
 
 pub fn Game.new(take evening: Evening) -> Game {
   Game { evening, known: Set.of(Detail.all.filter(detail => detail.is_public())) }
@@ -211,7 +211,7 @@ fn Game.what_if(edit self, question: WhatIf) -> List<Text> {
 
   tale = story.imagine(@evening, question)
   lines = paragraph(tale.tell(@evening, @known))
-  trial = Trial { question, is_soaked: tale.is_soaked }
+  trial = Trial { question, is_soaked: tale.is_soaked, understudies: tale.understudies(@evening) }
   @known.extend(tale.beats.map(beat => beat.detail))
   _ = @trials.push_unique(trial)
   lines + trial.summary()
@@ -242,7 +242,15 @@ fn but_not(kept: [Detail]) -> Text {
 
 fn Trial.summary(self) -> List<Text> {
   named = prose.tags(@question.flipped, " and ") + but_not(@question.kept)
-  paragraph("Changing {named}: {if @is_soaked { "still soaked" } else { "dry" }}.", "=> ")
+  ending = if not @is_soaked {
+    "dry"
+  } else if @understudies.is_empty() {
+    "still soaked"
+  } else {
+    "still soaked. Understudy: {prose.tags(@understudies, " and ")}"
+  }
+
+  paragraph("Changing {named}: {ending}.", "=> ")
 }
 
 fn Game.blame(edit self, findings: [Cause]) -> List<Text> {

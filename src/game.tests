@@ -478,3 +478,39 @@ test "nobody is blamed for an act by the words for not doing it" {
 test "the porter answers when I ask her what Benno did" {
   expect fresh_reply("ask the porter what Benno did").starts_with("Marta leans on her mop.")
 }
+
+test "a summary that ends soaked names the understudy, and so do the notes" {
+  var game = Game(Evening(7))
+  for line in ["what if measure", "notes"] {
+    expect game.respond(line).last() == "=> Changing [measure]: still soaked. Understudy: [splash]."
+  }
+
+  expect game.say("what if measure but not splash").ends_with("but not [splash]: still soaked.")
+  expect game.say("what if measure and flame").ends_with("[measure] and [flame]: dry.")
+}
+
+test "several understudies are named earliest first" {
+  var game = Game(Evening(52))
+  expect game.respond("what if coats and measure").last_items(2)
+    == ["=> Changing [coats] and [measure]: still soaked. Understudy: [splash] and", "   [stack]."]
+}
+
+test "a summary names just the understudies that its story tells of" {
+  evening = Evening(u64(each(0..12)))
+  for detail in Detail.all {
+    var game = Game(evening)
+    (tale, some(summary)) = game.say("what if {detail.name}").cut_text("=> ") else {
+      panic("a story has a summary")
+    }
+
+    stand_ins = tale.split_text("an understudy.")
+      .list()[1..]
+      .filter_map(rest => { "[{(try rest.cut('[').1).cut(']').0}]" })
+
+    if summary.contains("soaked") and not stand_ins.is_empty() {
+      expect summary.ends_with(": still soaked. Understudy: {stand_ins.join(" and ")}.")
+    } else {
+      expect summary.ends_with(": still soaked.") or summary.ends_with(": dry.")
+    }
+  }
+}

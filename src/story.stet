@@ -80,6 +80,15 @@ fn turn_of(evening: Evening, question: WhatIf, other: [Bool], detail: Detail) ->
   if is_pushed { :unmoved } else if detail == :soaking { :untouched } else { none }
 }
 
+// The acts that stepped in for one that really happened, earliest first.
+pub fn Story.understudies(self, evening: Evening) -> List<Detail> {
+  @beats.filter(beat => beat.is_understudy(evening)).map(beat => beat.detail)
+}
+
+fn Beat.is_understudy(self, evening: Evening) -> Bool {
+  @turn is :changed and @happens and @detail.entry.unless.any(other => evening.happened(other))
+}
+
 // A detail that isn't `known` yet comes with its name.
 pub fn Story.tell(self, evening: Evening, known: Set<Detail>) -> Text {
   var sentences = List<Text>()
@@ -105,8 +114,7 @@ fn opening(beat: Beat, earlier: [Beat], evening: Evening) -> Text {
   match beat.turn {
     :flipped => "Suppose too that at {time},"
     :kept => "Suppose that at {time}, just as before,"
-    :changed if beat.happens and beat.detail.entry.unless.any(other => evening.happened(other)) =>
-      "But fate had an understudy. At {time},"
+    :changed if beat.is_understudy(evening) => "But fate had an understudy. At {time},"
     :changed if follows and previous.detail.entry.time == time =>
       prose.vary(["So", "And so"], earlier.size)
     :changed if follows =>
