@@ -21,6 +21,7 @@ pub type Command =
   | give_up
   | hint
   | notes
+  | time
   | staff
   | help
   | quit
@@ -50,6 +51,7 @@ pub fn parse(line: Str, evening: Evening, known: Set<Detail>) -> Command? {
     ["yes" | "y"] => :yes
     ["no"] => :no
     ["notes" | "notebook"] => :notes
+    ["time"] => :time
     ["report"] => :report
     ["submit"] | ["submit", "report"] => :submit
     ["give", "up"] => :give_up

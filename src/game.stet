@@ -1,6 +1,7 @@
 // One investigation: takes each line that the player types, and returns the lines to print.
 import ./causes { Cause }
 import ./command { AlreadySo, Command, Confusion }
+import ./countdown { Countdown, Minutes }
 import ./denouement
 import ./details { Detail }
 import ./evening { Evening, is_real_act }
@@ -19,7 +20,8 @@ pub type Game {
   known: Set<Detail>,  // The notebook, which looks up what happened in the evening.
   trials: List<Trial> = [],
   report: Report = Report(),
-  offered: WhatIf? = none,  // A guess that was just read back, and is waiting for a "yes".
+  offered: WhatIf? = none,       // A guess that was just read back, and is waiting for a "yes".
+  countdown: Countdown? = none,  // There's one in a game against the clock.
 }
   // Only an act that's in the notebook and really happened is ever blamed.
   claim every act: Size {
@@ -42,6 +44,10 @@ pub fn Game.new(take evening: Evening) -> Game {
   Game { evening, known: Set.of(Detail.all.filter(detail => detail.is_public())) }
 }
 
+pub fn Game.against_the_clock(take evening: Evening) -> Game {
+  Game { ..Game(evening), countdown: Countdown() }
+}
+
 pub fn Game.introduction(self) -> List<Text> {
   opening = """
     You manage the Golden Quince. At half past nine the flaming dessert [dessert] came in, and two
@@ -53,8 +59,13 @@ pub fn Game.introduction(self) -> List<Text> {
     ["WHO SOAKED THE BANQUET - evening {@evening.number}"],
     paragraph(opening),
     staff_list(),
-    help_text.lines().map(line => "{line}"),
+    @help(),
   ])
+}
+
+fn Game.help(self) -> List<Text> {
+  about_the_clock = if @countdown is none { clock_offer } else { clock_rules }
+  sections([help_text.lines().map(line => "{line}"), paragraph(about_the_clock)])
 }
 
 const help_text = """
@@ -82,6 +93,15 @@ const help_text = """
   the same harm.
   """
 
+const clock_offer = "For a game in which each question takes time, start it with --clock."
+
+const clock_rules = """
+  You're against the clock, from 10:00 pm until 6:00 am, and "time" shows what's left. An ask takes 5
+  minutes, even if it's a repeat or they know nothing. A hint takes 10. So does a what-if story,
+  however many details it names, but one that's already in your notes is retold free. All else is
+  free, and still works once time has run out.
+  """
+
 pub fn Game.respond(edit self, line: Str) -> List<Text> {
   // Nothing that the player types alters the real evening.
   claim identical(@evening, old @evening)
@@ -106,7 +126,8 @@ pub fn Game.respond(edit self, line: Str) -> List<Text> {
 
   claim if Game.objection_to_blaming returned some(_) { has_same_papers(self, old self) }
   claim every command.parse returned order {
-    if order is some(:guess(_) | :no | :submit) or (order is some(:yes) and old @offered is none) {
+    if order is some(:guess(_) | :no | :submit | :time)
+        or (order is some(:yes) and old @offered is none) {
       has_same_papers(self, old self)
     }
   }
@@ -143,7 +164,7 @@ pub fn Game.respond(edit self, line: Str) -> List<Text> {
     }
   }
 
-  if parsed is some(order) { @obey(order, offered) } else { [] }
+  if parsed is some(order) { @obey_in_time(order, offered) } else { [] }
 }
 
 spec fn has_same_papers(game: Game, before: Game) -> Bool {
@@ -154,6 +175,36 @@ spec fn has_same_papers(game: Game, before: Game) -> Bool {
 
 pub fn Game.farewell(self) -> List<Text> {
   paragraph("You leave the mystery of evening {@evening.number} for another day.")
+}
+
+// Against the clock, an answer is paid for before it's given.
+fn Game.obey_in_time(edit self, order: Command, offered: WhatIf?) -> List<Text> {
+  proved require if order is :blame(findings) { findings.all(causes.is_in_order) }
+
+  price = @price_of(order, offered)
+  var closing = List<Text>()
+  if price > 0 and edit @countdown is some(countdown) {
+    if not countdown.spend(price) { return ["There isn't time for that.", countdown.time_line()] }
+    if countdown.minutes_left == 0 { closing.push("The owner is at the door.") }
+    closing.push(countdown.time_line())
+  }
+
+  @obey(order, offered) + closing
+}
+
+fn Game.price_of(self, order: Command, offered: WhatIf?) -> Minutes {
+  match order {
+    :interview(_) | :ask(..) => 5
+    :hint => 10
+    :what_if(question) => @price_of_story(question)
+    :yes => if offered is some(question) { @price_of_story(question) } else { 0 }
+    :guess(_) | :no | :blame(_) | :withdraw(_) | :report | :submit | :give_up => 0
+    :notes | :time | :staff | :help | :quit => 0
+  }
+}
+
+fn Game.price_of_story(self, question: WhatIf) -> Minutes {
+  if @trials.any(trial => trial.question == question) { 0 } else { 10 }
 }
 
 fn Game.obey(edit self, order: Command, offered: WhatIf?) -> List<Text> {
@@ -176,8 +227,9 @@ fn Game.obey(edit self, order: Command, offered: WhatIf?) -> List<Text> {
     :give_up => @conclude()
     :hint => paragraph(@hint())
     :notes => @notes()
+    :time => paragraph(@countdown?.time_line() else Confusion.unknown_command.advice)
     :staff => staff_list()
-    :help => help_text.lines().map(line => "{line}")
+    :help => @help()
     :quit => {
       @is_over = true
       @farewell()
@@ -307,7 +359,9 @@ fn Game.read_report(self) -> List<Text> {
 
 fn Game.conclude(edit self) -> List<Text> {
   @is_over = true
-  denouement.tell(@evening, verdict.weigh(@evening, @report))
+  var lines = denouement.tell(@evening, verdict.weigh(@evening, @report))
+  if @countdown is some(countdown) { lines.push("Finished at {countdown.time_of_day()}.") }
+  lines
 }
 
 // Suggests a next step, and never says what's a cause.

@@ -1,4 +1,4 @@
-// banquet [EVENING]
+// banquet [--clock] [EVENING]
 //
 // Plays one investigation, a line at a time.
 import cli
@@ -9,6 +9,7 @@ import ./game { Game }
 // Who Soaked the Banquet: question the staff, ask what if, and report the causes.
 data Options {
   evening: u64?,  // the number of the evening to investigate, or else a random one
+  clock: Bool,    // play against the clock, where each question takes time
 }
 
 Options is cli.Cli { evening as "EVENING" }
@@ -22,8 +23,8 @@ fn show(lines: [Text]) {
   if not lines.is_empty() { Console.print("") }
 }
 
-fn play(number: u64) {
-  var game = Game(Evening(number)), input = io.stdin()
+fn play(take game: Game) {
+  var input = io.stdin()
   show(game.introduction())
   while not game.is_over {
     line = input.read_line() else return show(game.farewell())
@@ -33,7 +34,10 @@ fn play(number: u64) {
 
 fn main() -> u8 {
   options = cli.read<Options>("banquet") catch e { return cli.report(e) }
-  number = options.evening else u64(Random.below(random_evenings))
-  play(number) catch e { return io.report(2, "banquet: {e}") }
+  chosen = Evening(options.evening else u64(Random.below(random_evenings)))
+  play(if options.clock { Game.against_the_clock(chosen) } else { Game(chosen) }) catch e {
+    return io.report(2, "banquet: {e}")
+  }
+
   0
 }

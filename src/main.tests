@@ -33,3 +33,15 @@ test "a random evening gives the number that replays it" with scenarios {
 test "an evening has to be a number" with scenarios {
   with_program(() => { expect run_command(each("soup", "-1", "1 2")).exit_code == 2 })
 }
+
+test "--clock plays the same evening against the clock, with or without a number" with scenarios {
+  with_program(() => {
+    first = run_command("--clock", input: "ask ravi\n")
+    number = first.stdout.lines()[0].words().list().last() else panic("there's a title")
+    expect run_command(each("--clock {number}", "{number} --clock"), input: "ask ravi\n") == first
+
+    untimed = run_command(number, input: "ask ravi\n").stdout.split_text("\n\n").list()
+    account = untimed.first_where(part => part.starts_with("Ravi")) else panic("Ravi answers")
+    expect first.stdout.contains("{account}\nTime: 10:05 pm (475 minutes left).\n\n")
+  })
+}
