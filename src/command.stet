@@ -1,8 +1,8 @@
 // Reads a line that the player typed.
 import ./causes { Cause }
 import ./details { Detail }
-import ./evening { Evening }
 import ./naming
+import ./scope { Scope }
 import ./staff { Person }
 import ./story { WhatIf }
 import ./wording { Wish }
@@ -41,7 +41,7 @@ pub table Confusion   | advice: Str {
 }
 
 // Returns none for a line with no words.
-pub fn parse(line: Str, evening: Evening, known: Set<Detail>) -> Command? {
+pub fn parse(line: Str, scope: Scope) -> Command? {
   // A pair comes out the same whichever act is typed first.
   claim if succeeds and result is some(:blame(findings)) { findings.all(causes.is_in_order) }
 
@@ -59,21 +59,21 @@ pub fn parse(line: Str, evening: Evening, known: Set<Detail>) -> Command? {
     ["staff"] => :staff
     ["help"] => :help
     ["quit" | "exit"] => :quit
-    ["ask" | "question" | "interview" | "talk", ..] => parse_question(words[1..], evening, known)
+    ["ask" | "question" | "interview" | "talk", ..] => parse_question(words[1..], scope)
     ["what", ..] if words.find("if") is some(at) =>
-      parse_what_if(words[1..at], words[at + 1..], evening, known)
-    ["whatif" | "suppose" | "if", ..] => parse_what_if([], words[1..], evening, known)
-    ["blame" | "accuse", ..] => parse_blame(words[1..], evening, known)
-    ["withdraw", ..] => parse_withdraw(words[1..], evening, known)
-    [first, ..] if Person.from_name(first) is not none => parse_question(words, evening, known)
+      parse_what_if(words[1..at], words[at + 1..], scope)
+    ["whatif" | "suppose" | "if", ..] => parse_what_if([], words[1..], scope)
+    ["blame" | "accuse", ..] => parse_blame(words[1..], scope)
+    ["withdraw", ..] => parse_withdraw(words[1..], scope)
+    [first, ..] if Person.from_name(first) is not none => parse_question(words, scope)
     else => fail Confusion.unknown_command
   }
 }
 
 // Reads "Marta", "Marta about the door" or just "Marta door".
-fn parse_question(words: [Text], evening: Evening, known: Set<Detail>) -> Command {
+fn parse_question(words: [Text], scope: Scope) -> Command {
   if words.first() is some(first) and Person.from_name(first) is some(person) and words.size > 1 {
-    subject = naming.detail_in(words[1..], evening, known) catch unclear {
+    subject = naming.detail_in(words[1..], scope) catch unclear {
       if unclear.candidates.is_empty() and not words.has("about") { return :interview(person) }
       fail unclear
     }
@@ -84,14 +84,14 @@ fn parse_question(words: [Text], evening: Evening, known: Set<Detail>) -> Comman
   about = words.find("about")
   person = naming.person_in(words[..about else words.size]) else fail Confusion.no_person
   if about is some(at) {
-    :ask(person, naming.detail_in(words[at + 1..], evening, known))
+    :ask(person, naming.detail_in(words[at + 1..], scope))
   } else {
     :interview(person)
   }
 }
 
 // Reads "rum and measure", or "rum but not splash". `lead_in` came between "what" and "if".
-fn parse_what_if(lead_in: [Text], words: [Text], evening: Evening, known: Set<Detail>) -> Command {
+fn parse_what_if(lead_in: [Text], words: [Text], scope: Scope) -> Command {
   claim if succeeds { result is :what_if(_) | :guess(_) }
   claim if succeeds {
     any decide_what_if returned decision { decision == result }
@@ -100,19 +100,19 @@ fn parse_what_if(lead_in: [Text], words: [Text], evening: Evening, known: Set<De
   parts = words.split_where(word => word == "but")
   if parts[1..].any(part => part is not ["not", ..]) { fail Confusion.stray_but }
 
-  var changes = wording.changes_in(parts[0], evening, known)
+  var changes = wording.changes_in(parts[0], scope)
   if not wording.only_asks_what_happens(lead_in) {
     for edit change in changes { change.happens = none }
   }
 
-  keeps = parts[1..].flat_map(part => wording.keeps_in(part[1..], evening, known))
-  decide_what_if(changes, keeps, evening)
+  keeps = parts[1..].flat_map(part => wording.keeps_in(part[1..], scope))
+  decide_what_if(changes, keeps, scope)
 }
 
-fn decide_what_if(changes: [Wish], keeps: [Wish], evening: Evening) -> Command {
+fn decide_what_if(changes: [Wish], keeps: [Wish], scope: Scope) -> Command {
   // It runs at once exactly when every wish is settled, and each change really is one.
   claim (succeeds and result is :what_if(_))
-    == (changes.all(wish => wish.happens == some(not evening.happened(wish.detail)))
+    == (changes.all(wish => wish.happens == some(not scope.happened(wish.detail)))
       and keeps.all(wish => wish.happens is not none and not is_about(changes, wish.detail)))
 
   // It changes and keeps just the details that were asked about.
@@ -126,7 +126,7 @@ fn decide_what_if(changes: [Wish], keeps: [Wish], evening: Evening) -> Command {
   // "In fact, …" is only said of a detail that was asked to go the way that it really went.
   claim if fails AlreadySo(already) {
     changes.any(
-      wish => wish.detail == already.detail and wish.happens == evening.happened(wish.detail)
+      wish => wish.detail == already.detail and wish.happens == scope.happened(wish.detail)
     )
   }
 
@@ -137,7 +137,7 @@ fn decide_what_if(changes: [Wish], keeps: [Wish], evening: Evening) -> Command {
   }
 
   for detail in question.flipped {
-    if changes.has(Wish { detail, happens: evening.happened(detail) }) { fail AlreadySo { detail } }
+    if changes.has(Wish { detail, happens: scope.happened(detail) }) { fail AlreadySo { detail } }
   }
 
   :what_if(question)
@@ -156,13 +156,13 @@ fn details_of(wishes: [Wish]) -> List<Detail> {
 }
 
 // "lamp and cloche" are a cause each, but "bass or table" is one pair.
-fn parse_blame(words: [Text], evening: Evening, known: Set<Detail>) -> Command {
+fn parse_blame(words: [Text], scope: Scope) -> Command {
   claim if succeeds {
     result is :blame(findings) and findings.all(causes.is_in_order)
   }
 
   if naming.denies_or_excepts(words) { fail Confusion.excused_in_blame }
-  acts = wording.acts_in(words, evening, known).map(act => act.fact())
+  acts = wording.acts_in(words, scope).map(act => act.fact())
   if not words.any(word => word is "or" | "either" | "pair") {
     return :blame(acts.map(act => Cause.alone(act)))
   }
@@ -171,7 +171,7 @@ fn parse_blame(words: [Text], evening: Evening, known: Set<Detail>) -> Command {
   :blame([:either(first, second)])
 }
 
-fn parse_withdraw(words: [Text], evening: Evening, known: Set<Detail>) -> Command {
+fn parse_withdraw(words: [Text], scope: Scope) -> Command {
   if naming.denies_or_excepts(words) { fail Confusion.excused_in_withdraw }
-  :withdraw(wording.acts_in(words, evening, known))
+  :withdraw(wording.acts_in(words, scope))
 }

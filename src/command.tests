@@ -1,6 +1,7 @@
+import ./evening { Evening }
 import ./prose
 
-fn read(line: Str) -> Command? { parse(line, Evening(1), Set.of(Detail.all)) }
+fn read(line: Str) -> Command? { parse(line, Scope(Evening(1), Set.of(Detail.all))) }
 
 expect read(" \t") == none
 expect read("NOTES") == :notes
@@ -53,20 +54,20 @@ test "a detail is kept after but not, and after no other but" {
   (evening, known) = (Evening(1), Set.of(Detail.all))
   start = each("what if rain", "what if rain but not wind")
   for detail in Detail.all[2..] {
-    expect parse("{start} but not {detail.name}", evening, known) is some(:what_if(question))
+    expect parse("{start} but not {detail.name}", Scope(evening, known)) is some(:what_if(question))
       and question.flipped == [:rain]
       and question.kept == if start.ends_with("wind") { [:wind, detail] } else { [detail] }
 
     for wording in ["{detail.name}", "no {detail.name}", detail.entry.yes, detail.entry.no] {
       if wording.starts_with("not ") { continue }
-      expect parse("{start} but {wording}", evening, known) fails Confusion(_)
+      expect parse("{start} but {wording}", Scope(evening, known)) fails Confusion(_)
     }
   }
 }
 
 // What the question changes with no more ado, if anything.
 fn changed_at_once(question: Str, evening: Evening) -> List<Detail> {
-  order = parse("what if {question}", evening, Set.of(Detail.all)) catch _ { return [] }
+  order = parse("what if {question}", Scope(evening, Set.of(Detail.all))) catch _ { return [] }
   if order is some(:what_if(asked)) { asked.flipped } else { [] }
 }
 
@@ -108,7 +109,7 @@ test "a word from one detail's descriptions never changes another that they ment
 fn expect_granted(question: Str, wishes: [(Detail, Bool)], evening: Evening) {
   if wishes.first_where(((detail, happens)) => evening.happened(detail) == happens)
       is some((real, _)) {
-    expect parse("what if {question}", evening, Set()) fails AlreadySo { detail: real }
+    expect parse("what if {question}", Scope(evening, Set())) fails AlreadySo { detail: real }
   } else {
     expect (question, changed_at_once(question, evening)) == (question, wishes.map(wish => wish.0))
   }
@@ -181,7 +182,7 @@ test "everyday questions are settled" {
 fn expect_guesses(questions: [Str]) {
   evening = Evening(7)
   for question in questions {
-    expect (question, parse("what if {question}", evening, Set.of(Detail.all)))
+    expect (question, parse("what if {question}", Scope(evening, Set.of(Detail.all))))
       is (_, some(:guess(_)))
   }
 }
@@ -233,7 +234,7 @@ test "each of several details is read by itself" {
     [(:cat, false), (:theft, false)],
     evening,
   )
-  expect parse("what if no bass, but not the trolley waved into the middle", evening, Set())
+  expect parse("what if no bass, but not the trolley waved into the middle", Scope(evening, Set()))
     == :what_if(WhatIf { flipped: [:bass], kept: [:wave] })
 }
 
@@ -253,7 +254,7 @@ test "one detail in doubt leaves the whole question unsettled" {
 
 // The way that the game takes the detail to be asked for, if it asks nothing back.
 fn way_taken(question: Str, detail: Detail, evening: Evening) -> Bool? {
-  order = parse("what if {question}", evening, Set.of(Detail.all)) catch e {
+  order = parse("what if {question}", Scope(evening, Set.of(Detail.all))) catch e {
     return if e is AlreadySo(already) and already.detail == detail {
       evening.happened(detail)
     } else {
@@ -361,10 +362,10 @@ test "a what-if that runs at once leaves out no detail that's named" {
     words = naming.words_of("rain {second.entry.yes} {second.entry.no}")
     for first in Detail.all.filter(detail => detail != second and words.has(detail.name)) {
       line = frame.replace("X", first.name).replace("Y", second.name)
-      order = parse(line, evening, known)
+      order = parse(line, Scope(evening, known))
       if frame.starts_with("what if") {
         expect (line, order)
-          == (line, parse("what if {first.name} and {second.name}", evening, known))
+          == (line, parse("what if {first.name} and {second.name}", Scope(evening, known)))
       } else {
         expect (line, order) is (_, some(:guess(_)))
       }
@@ -385,7 +386,7 @@ test "whoever is mentioned first is the one who's asked" {
       for first in [asked.title, "the {asked.job}"] {
         for second in [other.title, "the {other.job}"] {
           line = "ask {first} whether {second} is lying"
-          expect parse(line, evening, Set()) == :interview(asked)
+          expect parse(line, Scope(evening, Set())) == :interview(asked)
         }
       }
     }

@@ -9,6 +9,7 @@ import ./interview
 import ./naming { Unclear }
 import ./prose { headed, paragraph, sections }
 import ./report { Report }
+import ./scope { Scope }
 import ./staff { Person }
 import ./story { WhatIf }
 import ./testimony
@@ -156,7 +157,7 @@ pub fn Game.respond(edit self, line: Str) -> List<Text> {
   if line.is_blank() { return [] }
 
   offered = @offered.take()
-  parsed = command.parse(line, @evening, @known) catch e {
+  parsed = command.parse(line, Scope(@evening, @known)) catch e {
     return match e {
       Confusion(confusion) => paragraph(confusion.advice)
       AlreadySo(already) => @set_straight(already.detail)

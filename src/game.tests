@@ -440,7 +440,10 @@ test "a list of acts is reported in full, or gets a question" {
       for before in mentions_of(first, evening) {
         for after in mentions_of(second, evening) {
           for line in ["withdraw {before}, {after}", "withdraw {after}, {before}"] {
-            order = command.parse(line, evening, Set.of(Detail.all)) catch Unclear(_) { continue }
+            order = command.parse(line, Scope(evening, Set.of(Detail.all))) catch Unclear(_) {
+              continue
+            }
+
             expect (line, order) == (line, some(Command.withdraw(both)))
           }
         }

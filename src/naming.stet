@@ -1,6 +1,6 @@
 // Works out which person or detail the player means.
 import ./details { Detail }
-import ./evening { Evening }
+import ./scope { Scope }
 import ./staff { Person }
 
 const word_breaks = ascii_set_where(c => not (c.is_letter() or c.is_digit() or c == ','))
@@ -46,20 +46,15 @@ pub data Unclear { candidates: List<Detail> }
 // Finds the detail that the words describe best. One that the player hasn't heard of takes a
 // closer match, and is never offered as a choice, which would give it away. One stray word isn't
 // enough to go on, unless it's all that the player said.
-pub fn detail_in(
-  words: [Text],
-  evening: Evening,
-  known: Set<Detail>,
-  is_whole: Bool = true,
-) -> Detail {
+pub fn detail_in(words: [Text], scope: Scope, is_whole: Bool = true) -> Detail {
   stems = stems_of(words)
   scores = Detail.all.map(detail => {
     score = likeness(stems, detail)
-    if not known.has(detail) {
+    if not scope.known.has(detail) {
       return if score >= 2 { score } else { 0 }
     }
 
-    if evening.doer(detail) is some(doer) and words.has(doer.name) { score + 1 } else { score }
+    if scope.doer(detail) is some(doer) and words.has(doer.name) { score + 1 } else { score }
   })
 
   top = scores.max() else panic("there are details")
@@ -67,7 +62,7 @@ pub fn detail_in(
   if top < 2 and not (is_whole and stems.size == 1) { fail Unclear { candidates: best } }
   if best is [only] { return only }
 
-  candidates = best.filter(detail => known.has(detail) or stems.has(stem(detail.name)))
+  candidates = best.filter(detail => scope.known.has(detail) or stems.has(stem(detail.name)))
   [only] = candidates else fail Unclear { candidates }
   only
 }

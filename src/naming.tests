@@ -1,7 +1,9 @@
+import ./evening { Evening }
+
 fn named(phrase: Str, known: [Detail] = Detail.all) -> List<Detail> {
   (words, evening) = (words_of(phrase), Evening(1))
   guesses = phrases_in(words).map(part => {
-    detail_in(part, evening, Set.of(known), is_whole: part.size == words.size)
+    detail_in(part, Scope(evening, Set.of(known)), is_whole: part.size == words.size)
   })
 
   Detail.all.filter(detail => guesses.has(detail))

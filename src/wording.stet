@@ -1,7 +1,7 @@
 // Tells what the words of a what-if, a blame or a withdraw settle from what's only a guess at them.
 import ./details { Detail }
-import ./evening { Evening }
 import ./naming { Unclear, denials, words_of }
+import ./scope { Scope }
 import ./staff { Person }
 
 // What one phrase asks of a detail. Unless the words settle both the detail and its way, `happens`
@@ -9,25 +9,21 @@ import ./staff { Person }
 pub data Wish { detail: Detail, happens: Bool? }
 
 // Reads the words before any "but not". Fails with `Unclear` if a phrase has no best guess.
-pub fn changes_in(words: [Text], evening: Evening, known: Set<Detail>) -> List<Wish> {
+pub fn changes_in(words: [Text], scope: Scope) -> List<Wish> {
   is_only_names =
     words.all(word => word is "and" | "or" | "," | "the" or Detail.from_name(word) is not none)
-  phrases = phrases_in(words, evening)
+  phrases = phrases_in(words, scope)
   name_count = if is_only_names { phrases.size } else { count_leading_names(phrases) }
   has_denied_verb = phrases.any(phrase => denies_a_verb(phrase))
 
   var wishes = List<Wish>(), follows_denial = false
   for index, phrase in phrases {
-    Mention { detail, is_settled } = identify(phrase, evening, known, phrase.size == words.size)
+    Mention { detail, is_settled } = identify(phrase, scope, phrase.size == words.size)
     happens: Bool? = if not is_settled {
       none
     } else if index < name_count {
       // In "rain and the lamp hadn't been there", the denial may reach the rain.
-      if has_denied_verb and not evening.happened(detail) {
-        none
-      } else {
-        not evening.happened(detail)
-      }
+      if has_denied_verb and not scope.happened(detail) { none } else { not scope.happened(detail) }
     } else if phrases.size == 1 or stands_alone(phrase, detail, follows_denial, has_denied_verb) {
       way_of(phrase, detail)
     } else {
@@ -42,12 +38,12 @@ pub fn changes_in(words: [Text], evening: Evening, known: Set<Detail>) -> List<W
 }
 
 // Reads the words after a "but not", in the same way.
-pub fn keeps_in(words: [Text], evening: Evening, known: Set<Detail>) -> List<Wish> {
+pub fn keeps_in(words: [Text], scope: Scope) -> List<Wish> {
   var wishes = List<Wish>()
-  for index, said in phrases_in(words, evening) {
+  for index, said in phrases_in(words, scope) {
     phrase = if index > 0 and said is ["not", ..] { said[1..] } else { said }
-    Mention { detail, is_settled } = identify(phrase, evening, known, phrase.size == words.size)
-    real = evening.happened(detail)
+    Mention { detail, is_settled } = identify(phrase, scope, phrase.size == words.size)
+    real = scope.happened(detail)
 
     // "But not the door open" doesn't ask to keep an open door. And in "but not wave, and it had
     // rained", the "not" may not reach the rain.
@@ -61,16 +57,16 @@ pub fn keeps_in(words: [Text], evening: Evening, known: Set<Detail>) -> List<Wis
 
 // Reads the acts of a blame or a withdraw, in the order of time. Fails with `Unclear` unless the
 // words settle each one.
-pub fn acts_in(words: [Text], evening: Evening, known: Set<Detail>) -> List<Detail> {
+pub fn acts_in(words: [Text], scope: Scope) -> List<Detail> {
   claim if succeeds { details.are_in_order(result) }
 
   said = words.filter(word => word is not "either" | "pair" | "both" | "report")
   var named = Set<Detail>()
-  for phrase in phrases_in(said, evening) {
-    Mention { detail, is_settled } = identify(phrase, evening, known, phrase.size == said.size)
+  for phrase in phrases_in(said, scope) {
+    Mention { detail, is_settled } = identify(phrase, scope, phrase.size == said.size)
     if not is_settled or way_of(phrase, detail) == false {
       // Offering one that the player hasn't heard of would give it away.
-      fail Unclear { candidates: if known.has(detail) { [detail] } else { [] } }
+      fail Unclear { candidates: if scope.known.has(detail) { [detail] } else { [] } }
     }
 
     named.add(detail)
@@ -90,15 +86,15 @@ pub fn only_asks_what_happens(words: [Text]) -> Bool {
 const asking_words: Set<Text> = roots_of(words_of("banquet change different happen then will"))
 
 // A comma in a sentence also begins a phrase, if the words around it belong to different details.
-fn phrases_in(words: [Text], evening: Evening) -> List<[Text]> {
+fn phrases_in(words: [Text], scope: Scope) -> List<[Text]> {
   var phrases = List<[Text]>()
   for phrase in naming.phrases_in(words) {
     pieces = phrase.split_where(word => word == ",").filter(piece => not piece.is_empty())
     is_list = pieces.size > 1
-      and owners(roots_of(phrase), evening).is_empty()
+      and owners(roots_of(phrase), scope).is_empty()
       and pieces.all(piece => {
         roots = roots_of(piece)
-        roots.any(word => names.has(word)) or owners(roots, evening).size == 1
+        roots.any(word => names.has(word)) or owners(roots, scope).size == 1
       })
 
     if is_list or pieces.size == 1 { phrases.append(pieces) } else { phrases.push(phrase) }
@@ -175,13 +171,13 @@ fn has_denial(words: [Text]) -> Bool { words.any(word => denials.has(word)) }
 // The detail that a phrase is about, which is only a best guess unless the words settle it.
 data Mention { detail: Detail, is_settled: Bool }
 
-fn identify(phrase: [Text], evening: Evening, known: Set<Detail>, is_whole: Bool) -> Mention {
+fn identify(phrase: [Text], scope: Scope, is_whole: Bool) -> Mention {
   roots = roots_of(phrase)
   if roots.keys() is [only] and names.get(only) is some(detail) {
     return Mention { detail, is_settled: true }
   }
 
-  if owners(roots, evening) is [detail] {
+  if owners(roots, scope) is [detail] {
     // It may be by chance that only one detail has the words, as only [kirsch] has all of "the
     // dessert on the trolley". So without its name, it takes two that aren't names themselves.
     clues = roots.difference(particles).filter(word => not names.has(word))
@@ -192,7 +188,7 @@ fn identify(phrase: [Text], evening: Evening, known: Set<Detail>, is_whole: Bool
     }
   }
 
-  Mention { detail: naming.detail_in(phrase, evening, known, is_whole), is_settled: false }
+  Mention { detail: naming.detail_in(phrase, scope, is_whole), is_settled: false }
 }
 
 // Whether commas set another detail's name apart, as in "kirsch, the long splash".
@@ -205,9 +201,9 @@ fn lists_another(phrase: [Text], detail: Detail) -> Bool {
 }
 
 // The details that every one of the roots could have come from.
-fn owners(roots: Set<Text>, evening: Evening) -> List<Detail> {
+fn owners(roots: Set<Text>, scope: Scope) -> List<Detail> {
   Detail.all.filter(detail => {
-    roots.all(word => leanings[detail.fact()].has(word) or evening.doer(detail)?.name == word)
+    roots.all(word => leanings[detail.fact()].has(word) or scope.doer(detail)?.name == word)
   })
 }
 
