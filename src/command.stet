@@ -29,7 +29,7 @@ pub type Command =
 // A what-if asks for a detail to go the way that it really went. Flipping it would do the opposite.
 pub data AlreadySo { detail: Detail }
 
-// A line can also fail with that, or with `naming.Unclear`.
+// A line can also fail with that, with `naming.Unclear` or with `scope.Unheard`.
 pub table Confusion   | advice: Str {
   unknown_command     | "That isn't something you can do here. Type \"help\" to see what is."
   no_person           | "Ask whom? Type \"staff\" to see who's here."
@@ -73,7 +73,7 @@ pub fn parse(line: Str, scope: Scope) -> Command? {
 // Reads "Marta", "Marta about the door" or just "Marta door".
 fn parse_question(words: [Text], scope: Scope) -> Command {
   if words.first() is some(first) and Person.from_name(first) is some(person) and words.size > 1 {
-    subject = naming.detail_in(words[1..], scope) catch unclear {
+    subject = subject_in(words[1..], scope) catch naming.Unclear(unclear) {
       if unclear.candidates.is_empty() and not words.has("about") { return :interview(person) }
       fail unclear
     }
@@ -84,9 +84,23 @@ fn parse_question(words: [Text], scope: Scope) -> Command {
   about = words.find("about")
   person = naming.person_in(words[..about else words.size]) else fail Confusion.no_person
   if about is some(at) {
-    :ask(person, naming.detail_in(words[at + 1..], scope))
+    :ask(person, subject_in(words[at + 1..], scope))
   } else {
     :interview(person)
+  }
+}
+
+fn subject_in(words: [Text], scope: Scope) -> Detail {
+  refuse_unheard([words], scope)
+  subject = naming.detail_in(words, scope)
+  scope.admit([subject])
+  subject
+}
+
+// This comes before any other fault in a question, and sees names that its reading would pass over.
+fn refuse_unheard(parts: [[Text]], scope: Scope) {
+  if scope.is_limited {
+    scope.admit(parts.flat_map(part => wording.details_in(part, scope)))
   }
 }
 
@@ -97,6 +111,7 @@ fn parse_what_if(lead_in: [Text], words: [Text], scope: Scope) -> Command {
     any decide_what_if returned decision { decision == result }
   }
 
+  refuse_unheard([lead_in, words], scope)
   parts = words.split_where(word => word == "but")
   if parts[1..].any(part => part is not ["not", ..]) { fail Confusion.stray_but }
 
@@ -110,10 +125,12 @@ fn parse_what_if(lead_in: [Text], words: [Text], scope: Scope) -> Command {
 }
 
 fn decide_what_if(changes: [Wish], keeps: [Wish], scope: Scope) -> Command {
-  // It runs at once exactly when every wish is settled, and each change really is one.
+  // It runs at once exactly when every wish is in scope and settled, and each change really is one.
   claim (succeeds and result is :what_if(_))
     == (changes.all(wish => wish.happens == some(not scope.happened(wish.detail)))
-      and keeps.all(wish => wish.happens is not none and not is_about(changes, wish.detail)))
+      and keeps.all(wish => wish.happens is not none and not is_about(changes, wish.detail))
+      and changes.all(wish => scope.has(wish.detail))
+      and keeps.all(wish => scope.has(wish.detail)))
 
   // It changes and keeps just the details that were asked about.
   claim if succeeds and result is :what_if(asked) | :guess(asked) {
@@ -131,6 +148,7 @@ fn decide_what_if(changes: [Wish], keeps: [Wish], scope: Scope) -> Command {
   }
 
   question = WhatIf { flipped: details_of(changes), kept: details_of(keeps) }
+  scope.admit(question.flipped + question.kept)
   if question.kept.any(detail => question.flipped.has(detail)) { fail Confusion.flipped_and_kept }
   if changes.any(wish => wish.happens is none) or keeps.any(wish => wish.happens is none) {
     return :guess(question)

@@ -9,7 +9,7 @@ import ./interview
 import ./naming { Unclear }
 import ./prose { headed, paragraph, sections }
 import ./report { Report }
-import ./scope { Scope }
+import ./scope { Scope, Unheard }
 import ./staff { Person }
 import ./story { WhatIf }
 import ./testimony
@@ -100,7 +100,8 @@ const clock_rules = """
   You're against the clock, from 10:00 pm until 6:00 am, and "time" shows what's left. An ask takes 5
   minutes, even if it's a repeat or they know nothing. A hint takes 10. So does a what-if story,
   however many details it names, but one that's already in your notes is retold free. All else is
-  free, and still works once time has run out.
+  free, and still works once time has run out. An ask or a what-if, with its "but not", may name only
+  details that are in your notes.
   """
 
 pub fn Game.respond(edit self, line: Str) -> List<Text> {
@@ -125,6 +126,7 @@ pub fn Game.respond(edit self, line: Str) -> List<Text> {
     has_same_papers(self, old self)
   }
 
+  claim if command.parse failed Unheard(_) { has_same_papers(self, old self) }
   claim if Game.objection_to_blaming returned some(_) { has_same_papers(self, old self) }
   claim every command.parse returned order {
     if order is some(:guess(_) | :no | :submit | :time)
@@ -157,11 +159,13 @@ pub fn Game.respond(edit self, line: Str) -> List<Text> {
   if line.is_blank() { return [] }
 
   offered = @offered.take()
-  parsed = command.parse(line, Scope(@evening, @known)) catch e {
+  scope = Scope(@evening, @known, is_limited: @countdown is not none)
+  parsed = command.parse(line, scope) catch e {
     return match e {
       Confusion(confusion) => paragraph(confusion.advice)
       AlreadySo(already) => @set_straight(already.detail)
-      Unclear(unclear) => @ask_which(unclear.candidates)
+      Unclear(unclear) => @ask_which(unclear.candidates.filter(detail => scope.has(detail)))
+      Unheard(unheard) => paragraph(heard_nothing(unheard.detail))
     }
   }
 
@@ -338,7 +342,7 @@ fn Game.objection_to_blaming(self, detail: Detail) -> Text? {
   claim (result is none) == can_blame(@evening, @known, detail.fact())
 
   if not @known.has(detail) {
-    "You've heard nothing about {prose.tag(detail)} yet."
+    heard_nothing(detail)
   } else if not detail.is_act() {
     "You can only blame somebody's act, and {prose.tag(detail)} isn't one."
   } else if not @evening.happened(detail) {
@@ -347,6 +351,8 @@ fn Game.objection_to_blaming(self, detail: Detail) -> Text? {
     none
   }
 }
+
+fn heard_nothing(detail: Detail) -> Text { "You've heard nothing about {prose.tag(detail)} yet." }
 
 fn Game.read_report(self) -> List<Text> {
   if @report.findings.is_empty() {

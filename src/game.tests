@@ -561,6 +561,8 @@ test "what would end after 6:00 am is refused, and the game goes on" {
     expect game.respond(line) == ["There isn't time for that.", times[94]] and game == before
   }
 
+  expect game.say("what if rum") == "You've heard nothing about [rum] yet."
+
   last_time = "Time: 6:00 am (0 minutes left)."
   expect game.say("ask Odile") == "{fresh_reply("ask Odile")} The owner is at the door. {last_time}"
   expect game.respond("ask Ravi") == ["There isn't time for that.", last_time]
@@ -673,5 +675,90 @@ test "the clock agrees with a plain model, and changes no answer" (delay: u8, pl
     expect (line, reply) == (line, expected)
     expect time_line.ends_with("({left} minutes left).")
     expect game.respond("notes") == untimed.respond("notes") and game.report == untimed.report
+  }
+}
+
+test "against the clock, a question about what I haven't heard of is refused for free" {
+  (line, name) = each(
+    ("what if lamp", "lamp"),
+    ("ask Benno about lamp", "lamp"),
+    ("what if dessert but not lamp", "lamp"),
+    ("what if cloche and lamp", "lamp"),
+    ("what if no brandy", "brandy"),
+    ("Benno lamp", "lamp"),
+    ("ask the porter about cloche, lamp", "lamp"),
+    ("ask Marta about lamp and heat", "heat"),
+    ("what if door window", "door"),
+    ("what if lamp but not rain", "rain"),
+    ("what if no lamp and it had rained", "rain"),
+    ("what if the dessert had been set alight and no lamp", "lamp"),
+    ("what would have happened with no lamp if dessert", "lamp"),
+    ("what if the moon was blue and lamp", "lamp"),
+    ("what if lamp but not lamp", "lamp"),
+    ("what if dessert but lamp", "lamp"),
+  )
+  var game = timed()
+  expect game.respond(line) == ["You've heard nothing about [{name}] yet."]
+  expect game == timed() and game.known == Set.of([Detail.dessert, :soaking])
+}
+
+test "a detail that a story brings up may be named, though it never happened" {
+  var game = timed(["ask Marta"])
+  game.known.add(:measure)
+  expect game.say("what if measure but not splash") == "You've heard nothing about [splash] yet."
+  expect game.say("what if measure").contains("Understudy: [splash]. Time: 10:15 pm")
+  expect game.say("what if measure but not splash").contains("still soaked. Time: 10:25 pm")
+  expect game.say("ask Odile about splash").contains("Time: 10:30 pm")
+}
+
+test "a choice offers only what's in my notes" {
+  var game = timed(["ask Marta"])
+  expect game.say(each("blame lamp door", "withdraw door lamp", "ask Marta about lamps doors"))
+    == "Do you mean [lamp]? Ask again with the word in brackets."
+  expect game.say("blame door window").starts_with("Which detail?")
+}
+
+// Ways to bring up a detail in a question, and the questions.
+fn wordings_of(detail: Detail, evening: Evening) -> List<Text> {
+  [detail.name, "the {detail.name}", detail.entry.yes, detail.entry.no]
+    + [true, false].map(happens => prose.clause(evening, detail, happens))
+}
+
+const questions: List<Str> = ["ask Marta about", "what if", "what if soaking but not"]
+
+test "no wording of a detail that I haven't heard of gets an answer, or has it offered" {
+  (evening, start) = (Evening(7), timed())
+  knows_the_rest = each(true, false)
+  for detail in Detail.all.filter(detail => not detail.is_public()) {
+    var before = copy start
+    if knows_the_rest {
+      before.known.extend(Detail.all.filter(other => other != detail))
+    }
+
+    for question in questions {
+      for wording in wordings_of(detail, evening) {
+        var game = copy before
+        reply = game.say("{question} {wording}")
+        is_question_back = reply.starts_with("Do you mean") or reply.starts_with("Which detail?")
+        expect (wording, reply) == (wording, "You've heard nothing about [{detail.name}] yet.")
+          or (is_question_back and not reply.contains("[{detail.name}]"))
+        game.offered = none
+        expect game == before
+      }
+    }
+  }
+}
+
+test "a detail in my notes can be described, though its words name others that aren't" {
+  (evening, start) = (Evening(7), timed())
+  for detail in Detail.all {
+    known = Set.of([detail, :dessert, :soaking])
+    for question in questions {
+      for wording in wordings_of(detail, evening) {
+        line = "{question} {wording}"
+        var game = Game { ..start, known }, untimed = Game { evening, known }
+        expect (line, game.say(line).cut_text(" Time: ").0) == (line, untimed.say(line))
+      }
+    }
   }
 }

@@ -5,17 +5,29 @@ import ./staff { Person }
 
 pub type Scope {
   pub readonly known: Set<Detail>,  // The details in the player's notes.
+  pub readonly is_limited: Bool,    // Whether those are the only ones that a question may name.
   facts: List<Fact>,                // One for each detail.
 } where facts.size == Detail.all.size
 
 data Fact { happened: Bool, doer: Person? }
 
-pub fn Scope.new(evening: Evening, take known: Set<Detail>) -> Scope {
+pub fn Scope.new(evening: Evening, take known: Set<Detail>, is_limited: Bool = false) -> Scope {
   facts = Detail.all.map(detail => {
     Fact { happened: evening.happened(detail), doer: evening.doer(detail) }
   })
 
-  Scope { known, facts }
+  Scope { known, is_limited, facts }
+}
+
+pub fn Scope.has(self, detail: Detail) -> Bool { not @is_limited or @known.has(detail) }
+
+// A question names a detail that's out of scope.
+pub data Unheard { detail: Detail }
+
+// Fails with the earliest detail that's out of scope, if there is one.
+pub fn Scope.admit(self, named: [Detail]) {
+  unheard = named.filter(detail => not @has(detail))
+  if unheard.min_by(detail => detail.fact()) is some(detail) { fail Unheard { detail } }
 }
 
 pub fn Scope.happened(self, detail: Detail) -> Bool { @facts[detail.fact()].happened }

@@ -77,6 +77,27 @@ pub fn acts_in(words: [Text], scope: Scope) -> List<Detail> {
   Detail.all.filter(detail => named.has(detail))
 }
 
+// Every detail that the words name, or that one of their phrases describes best, however unclear
+// the rest is. A name doesn't count if it's only a word of that description, as in "the heat lamp".
+pub fn details_in(words: [Text], scope: Scope) -> List<Detail> {
+  var found = List<Detail>()
+  for part in words.split_where(word => word == "but") {
+    phrases = phrases_in(part, scope) catch Unclear(_) { continue }
+    for phrase in phrases {
+      named = phrase.filter_map(word => Detail.from_name(word))
+      mention = identify(phrase, scope, phrase.size == part.size) catch Unclear(_) {
+        found.extend(named)
+        continue
+      }
+
+      found.push(mention.detail)
+      found.extend(named.filter(other => not leanings[mention.detail.fact()].has(root(other.name))))
+    }
+  }
+
+  found
+}
+
 // Whether the words between "what" and "if" suppose nothing themselves, as in "would have
 // happened".
 pub fn only_asks_what_happens(words: [Text]) -> Bool {
