@@ -762,3 +762,97 @@ test "a detail in my notes can be described, though its words name others that a
     }
   }
 }
+
+test "against the clock, guessing who did something tells me nothing" {
+  line = each(
+    "what if the wine had been watered",
+    "what if Felix had lent the ladder",
+    "ask Marta about Felix",
+    "blame Benno's lamp",
+  )
+  var first = Game.against_the_clock(Evening(1)), second = timed()
+  reply = first.say(line)
+  expect reply == second.say(line)
+  expect reply.starts_with("You've heard nothing") or reply.starts_with("Which detail?")
+  expect first.say("time") == "Time: 10:00 pm (480 minutes left)." and second == timed()
+}
+
+// A line that tries to find out who did something, or whether it happened.
+data Probe { frame: Size, person: Person, detail: Detail, other: Detail, wording: Size }
+
+const probe_frames: List<Str> = [
+  "what if WHO had X",
+  "what if WHO hadn't X",
+  "what if WHO's X",
+  "what if X, WHO's Y",
+  "what if no X and Y",
+  "what if dessert but not WHO X",
+  "what if X but not Y",
+  "ask Ravi about WHO",
+  "ask Ravi about WHO X",
+  "Ravi WHO X",
+  "blame WHO's X",
+  "blame WHO X",
+  "blame X Y",
+  "blame WHO X, Y",
+  "withdraw WHO's X",
+  "withdraw WHO X",
+  "notes",
+  "report",
+]
+
+fn Probe.line(self) -> Text {
+  words = naming.words_of("{@detail.entry.yes} {@detail.entry.no}")
+  wordings: List<Text> = [
+    @detail.name,
+    @detail.entry.yes,
+    @detail.entry.no,
+    words[@wording / 4 % words.size],
+  ]
+  probe_frames[@frame % probe_frames.size]
+    .replace("WHO", @person.title)
+    .replace("X", wordings[@wording % 4])
+    .replace("Y", @other.name)
+}
+
+// If two evenings look alike in the notes, a free reply can't tell them apart.
+fn expect_no_leak(first: Evening, second: Evening, heard: [Detail], probes: [Probe]) {
+  known = Set.of((heard + [:dessert, :soaking]).filter(detail => {
+    first.happened(detail) == second.happened(detail) and first.doer(detail) == second.doer(detail)
+  }))
+
+  for probe in probes {
+    line = probe.line()
+    var game = Game { evening: first, known, countdown: Countdown() }
+    var twin = Game { evening: second, known, countdown: Countdown() }
+    (reply, twins_reply) = (game.say(line), twin.say(line))
+    expect (line, game.countdown) == (line, twin.countdown)
+    if game.countdown != Countdown() { continue }
+
+    expect (line, reply) == (line, twins_reply)
+    expect game.known == known
+    expect reply.starts_with("You've heard nothing")
+      or Detail.all.all(detail => known.has(detail) or not reply.contains("[{detail.name}]"))
+  }
+}
+
+test "a free reply is the same in any evening that fits my notes" (
+  numbers: (u64, u64),
+  heard: List<Detail>,
+  probes: List<Probe>,
+) {
+  set_time_limit(120s)
+  expect_no_leak(Evening(numbers.0), Evening(numbers.1), heard, probes)
+}
+
+test "that's so however I pin an act on its real doer" {
+  (first, second) = (Evening(7), Evening(1))
+  heard = each(List<Detail>(), copy Detail.all[..])
+  for detail in Detail.all {
+    person = first.doer(detail) else continue
+    for frame in 0..probe_frames.size {
+      probes = [0, 1, 2, 3].map(wording => Probe { frame, person, detail, other: :lamp, wording })
+      expect_no_leak(first, second, heard, probes)
+    }
+  }
+}

@@ -6,13 +6,14 @@ import ./staff { Person }
 pub type Scope {
   pub readonly known: Set<Detail>,  // The details in the player's notes.
   pub readonly is_limited: Bool,    // Whether those are the only ones that a question may name.
-  facts: List<Fact>,                // One for each detail.
+  facts: List<Fact?>,               // One for each detail, and none if it's out of scope.
 } where facts.size == Detail.all.size
 
 data Fact { happened: Bool, doer: Person? }
 
 pub fn Scope.new(evening: Evening, take known: Set<Detail>, is_limited: Bool = false) -> Scope {
-  facts = Detail.all.map(detail => {
+  facts: List<Fact?> = Detail.all.map(detail => {
+    if is_limited and not known.has(detail) { return none }
     Fact { happened: evening.happened(detail), doer: evening.doer(detail) }
   })
 
@@ -30,6 +31,8 @@ pub fn Scope.admit(self, named: [Detail]) {
   if unheard.min_by(detail => detail.fact()) is some(detail) { fail Unheard { detail } }
 }
 
-pub fn Scope.happened(self, detail: Detail) -> Bool { @facts[detail.fact()].happened }
+// Out of scope, nothing is known to have happened, and no act has a doer. Otherwise the way that a
+// line is refused would tell whether "Benno's lamp" was really his.
+pub fn Scope.happened(self, detail: Detail) -> Bool { @facts[detail.fact()]?.happened == true }
 
-pub fn Scope.doer(self, detail: Detail) -> Person? { @facts[detail.fact()].doer }
+pub fn Scope.doer(self, detail: Detail) -> Person? { @facts[detail.fact()]?.doer }
