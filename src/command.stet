@@ -45,6 +45,11 @@ pub fn parse(line: Str, scope: Scope) -> Command? {
   // A pair comes out the same whichever act is typed first.
   claim if succeeds and result is some(:blame(findings)) { findings.all(causes.is_in_order) }
 
+  // No question, guess or "In fact, …" is about a detail that's out of scope.
+  claim if succeeds and result is some(:ask(_, subject)) { scope.has(subject) }
+  claim if succeeds and result is some(:what_if(asked) | :guess(asked)) { is_within(asked, scope) }
+  claim if fails AlreadySo(already) { scope.has(already.detail) }
+
   words = naming.words_of(line)
   match words {
     [] => none
@@ -67,6 +72,12 @@ pub fn parse(line: Str, scope: Scope) -> Command? {
     ["withdraw", ..] => parse_withdraw(words[1..], scope)
     [first, ..] if Person.from_name(first) is not none => parse_question(words, scope)
     else => fail Confusion.unknown_command
+  }
+}
+
+pub spec fn is_within(question: WhatIf, scope: Scope) -> Bool {
+  every detail: Detail {
+    if question.names(detail) { scope.has(detail) }
   }
 }
 
@@ -111,6 +122,9 @@ fn parse_what_if(lead_in: [Text], words: [Text], scope: Scope) -> Command {
     any decide_what_if returned decision { decision == result }
   }
 
+  claim if succeeds and result is :what_if(asked) | :guess(asked) { is_within(asked, scope) }
+  claim if fails AlreadySo(already) { scope.has(already.detail) }
+
   refuse_unheard([lead_in, words], scope)
   parts = words.split_where(word => word == "but")
   if parts[1..].any(part => part is not ["not", ..]) { fail Confusion.stray_but }
@@ -146,6 +160,9 @@ fn decide_what_if(changes: [Wish], keeps: [Wish], scope: Scope) -> Command {
       wish => wish.detail == already.detail and wish.happens == scope.happened(wish.detail)
     )
   }
+
+  claim if succeeds and result is :what_if(asked) | :guess(asked) { is_within(asked, scope) }
+  claim if fails AlreadySo(already) { scope.has(already.detail) }
 
   question = WhatIf { flipped: details_of(changes), kept: details_of(keeps) }
   scope.admit(question.flipped + question.kept)

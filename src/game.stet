@@ -29,10 +29,27 @@ pub type Game {
     if @report.blames(act) { can_blame(@evening, @known, act) }
   }
 
-  // The notes give the true ending of each what-if.
+  // The notes give the true ending of each what-if, and its story's understudies.
   claim every trial in @trials {
-    if story.imagine(@evening, trial.question) returns tale { tale.is_soaked == trial.is_soaked }
+    if story.imagine(@evening, trial.question) returns tale {
+      tale.is_soaked == trial.is_soaked and tale.understudies(@evening) == trial.understudies
+    }
   }
+
+  // The notes have every detail of a story that they list, so retelling it brings no new one.
+  claim every trial in @trials {
+    if story.imagine(@evening, trial.question) returns tale {
+      tale.beats.all(beat => @known.has(beat.detail))
+    }
+  }
+
+  claim if @countdown is not none and @offered is some(guess) { names_only(guess, @known) }
+
+spec fn names_only(question: WhatIf, known: Set<Detail>) -> Bool {
+  every detail: Detail {
+    if question.names(detail) { known.has(detail) }
+  }
+}
 
 spec fn can_blame(evening: Evening, known: Set<Detail>, act: Size) -> Bool {
   is_real_act(evening.world, act) and known.has(Detail.all[act])
@@ -46,6 +63,8 @@ pub fn Game.new(take evening: Evening) -> Game {
 }
 
 pub fn Game.against_the_clock(take evening: Evening) -> Game {
+  claim result.countdown is some(countdown) and countdown.minutes_left == 480
+
   Game { ..Game(evening), countdown: Countdown() }
 }
 
@@ -156,6 +175,43 @@ pub fn Game.respond(edit self, line: Str) -> List<Text> {
       }
   }
 
+  // The clock moves by the price of the answer that's given, and by nothing else.
+  claim (@countdown is none) == (old @countdown is none)
+  claim if old @countdown is some(earlier) and @countdown is some(later) {
+    earlier.minutes_left - later.minutes_left
+      == if Game.interview called or Game.ask called {
+        5
+      } else if Game.hint called or @trials.size > (old @trials).size {
+        10
+      } else {
+        0
+      }
+  }
+
+  // An answer is only refused if it would end after 6:00 am, and then nothing changes.
+  claim every Countdown.spend(_, price) returned is_paid {
+    old @countdown is some(earlier) and is_paid == (price <= earlier.minutes_left)
+  }
+
+  claim if Countdown.spend returned false { has_same_papers(self, old self) }
+
+  // Against the clock, a line is read only by what's in the notes, and a free reply adds nothing.
+  claim before command.parse(_, given) {
+    identical(given, Scope(old @evening, old @known, is_limited: old @countdown is not none))
+  }
+
+  claim if @countdown is not none and @countdown == old @countdown {
+    has_same_notes(self, old self)
+  }
+
+  // Nor is anything that isn't in them asked about, rerun, read back or offered.
+  claim before Game.ask(_, _, subject) { old @countdown is none or (old @known).has(subject) }
+  claim before Game.what_if(_, asked) { old @countdown is none or names_only(asked, old @known) }
+  claim before Game.read_back(_, guess) { old @countdown is none or names_only(guess, old @known) }
+  claim before Game.ask_which(_, choices) {
+    old @countdown is none or choices.all(choice => (old @known).has(choice))
+  }
+
   if line.is_blank() { return [] }
 
   offered = @offered.take()
@@ -178,6 +234,11 @@ spec fn has_same_papers(game: Game, before: Game) -> Bool {
     and game.report == before.report
 }
 
+spec fn has_same_notes(game: Game, before: Game) -> Bool {
+  game.trials == before.trials
+    and every detail: Detail { game.known.has(detail) == before.known.has(detail) }
+}
+
 pub fn Game.farewell(self) -> List<Text> {
   paragraph("You leave the mystery of evening {@evening.number} for another day.")
 }
@@ -185,6 +246,7 @@ pub fn Game.farewell(self) -> List<Text> {
 // Against the clock, an answer is paid for before it's given.
 fn Game.obey_in_time(edit self, order: Command, offered: WhatIf?) -> List<Text> {
   proved require if order is :blame(findings) { findings.all(causes.is_in_order) }
+  proved require if order is :guess(guess) { @countdown is none or names_only(guess, @known) }
 
   price = @price_of(order, offered)
   var closing = List<Text>()
@@ -214,6 +276,7 @@ fn Game.price_of_story(self, question: WhatIf) -> Minutes {
 
 fn Game.obey(edit self, order: Command, offered: WhatIf?) -> List<Text> {
   proved require if order is :blame(findings) { findings.all(causes.is_in_order) }
+  proved require if order is :guess(guess) { @countdown is none or names_only(guess, @known) }
 
   match order {
     :interview(person) => @interview(person)
@@ -266,15 +329,23 @@ fn Game.what_if(edit self, question: WhatIf) -> List<Text> {
 
   claim @trials.any(trial => trial.question == question)
 
+  // The notes gain a what-if exactly when they didn't have it.
+  claim (@trials.size > (old @trials).size)
+    == not (old @trials).any(trial => trial.question == question)
+  claim if (old @trials).any(trial => trial.question == question) { has_same_notes(self, old self) }
+
   tale = story.imagine(@evening, question)
   lines = paragraph(tale.tell(@evening, @known))
   trial = Trial { question, is_soaked: tale.is_soaked, understudies: tale.understudies(@evening) }
   @known.extend(tale.beats.map(beat => beat.detail))
+  prove tale.beats.all(beat => @known.has(beat.detail))
   _ = @trials.push_unique(trial)
   lines + trial.summary()
 }
 
 fn Game.read_back(edit self, question: WhatIf) -> List<Text> {
+  proved require @countdown is none or names_only(question, @known)
+
   claim identical(self, Game { ..old self, offered: question })
 
   @offered = question

@@ -7,6 +7,8 @@ import ./prose
 // Each of `flipped` goes the other way, and each of `kept` stays as it really was.
 pub data WhatIf { flipped: List<Detail>, kept: List<Detail> = [] }
 
+pub spec fn WhatIf.names(self, detail: Detail) -> Bool { @flipped.has(detail) or @kept.has(detail) }
+
 // Why a detail is in the story.
 pub type Turn =
   | flipped
