@@ -20,7 +20,6 @@ pub fn Scope.new(evening: Evening, take known: Set<Detail>, is_limited: Bool = f
     }
   }
 
-  proof details.all_are_in_order()
   facts: List<Fact?> = Detail.all.map(detail => {
     if is_limited and not known.has(detail) { return none }
     Fact { happened: evening.happened(detail), doer: evening.doer(detail) }
