@@ -35,6 +35,14 @@ awk 'BEGIN { for (i = 0; i < 10000; i++) print "what if lamp\nask ravi about ala
 "$PROGRAM" 7 < many > out
 expect_text 'for another day'
 
+{ echo 'ask Marta'; cat long wordy; } | "$PROGRAM" --clock 7 > out
+expect_text 'Time: 10:15 pm (465 minutes left).'
+expect_text "You've heard nothing about [door] yet."
+
+{ echo 'ask Marta'; cat many; echo 'give up'; } | "$PROGRAM" --clock 7 > out
+expect_text "There isn't time for that."
+expect_text 'Finished at 6:00 am.'
+
 "$PROGRAM" 18446744073709551615 < /dev/null > out
 expect_text 'evening 18446744073709551615'
 
