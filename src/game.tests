@@ -856,3 +856,10 @@ test "that's so however I pin an act on its real doer" {
     }
   }
 }
+
+test "a doer's name doesn't turn an act that I haven't heard of into a detail that I have" {
+  var game = timed()
+  doer = each("", "Benno", "Ravi's")
+  expect game.say("ask Marta about {doer} covering the dessert")
+    == "You've heard nothing about [cloche] yet."
+}

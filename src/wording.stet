@@ -85,7 +85,8 @@ pub fn details_in(words: [Text], scope: Scope) -> List<Detail> {
     phrases = phrases_in(part, scope) catch Unclear(_) { continue }
     for phrase in phrases {
       named = phrase.filter_map(word => Detail.from_name(word))
-      mention = identify(phrase, scope, phrase.size == part.size) catch Unclear(_) {
+      said = without_stray_doer(phrase, scope)
+      mention = identify(said, scope, phrase.size == part.size) catch Unclear(_) {
         found.extend(named)
         continue
       }
@@ -96,6 +97,13 @@ pub fn details_in(words: [Text], scope: Scope) -> List<Detail> {
   }
 
   found
+}
+
+// An act that's out of scope has no doer, but "Benno covering the dessert" still describes it.
+fn without_stray_doer(phrase: [Text], scope: Scope) -> List<Text> {
+  rest = phrase.filter(word => Person.from_name(word) is none)
+  is_stray = owners(roots_of(phrase), scope).is_empty() and owners(roots_of(rest), scope).size == 1
+  if is_stray { rest } else { phrase }
 }
 
 // Whether the words between "what" and "if" suppose nothing themselves, as in "would have
