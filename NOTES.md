@@ -3,6 +3,9 @@
 ## Open questions
 - **Does a story tell me how its details really went?** It's taken to, since it says of each whether
   it changed. So against the clock too, `notes` gives them as they really were, for free.
+- **Should `ask` prefer a detail in my notes when the words fit an unheard one just as well?** It does,
+  as without the clock. So `ask Marta about the dessert's jug` asks about [dessert], and takes 5 minutes,
+  until I've heard more. A question back would also hold up `ask Ravi about the flambé brandy`.
 
 ## Rules that must always hold
 1. A what-if changes only the details that I named or said yes to, only in the way that I asked, and
@@ -35,7 +38,7 @@
   So `what if heat lamp` needs only [lamp] in the notes, and `ask Marta about heat and lamp` needs both.
 - "You've heard nothing about …" comes before any other fault in a what-if, and gives the earliest
   unheard detail that's named or that a phrase describes best.
-- Against the clock, a doer's name only counts toward an act that's in the notes, in any command.
+- Against the clock, a doer's name only helps to settle an act that's in the notes, in any command.
 - Words settle a detail if they're just its name, or if no other detail has them all. Without its
   name, that takes two words besides other details' names and "on", "off", "up" or "down". A doer's
   name counts as one, so in evening 7 `what if Marta had tidied the crates` runs [stack].
@@ -66,11 +69,9 @@
 - Staff never bring up their own acts, though they fidget, and they own up when the act is named.
   Someone else always saw it.
 - Questions and hints cost no points, and without the clock they're unlimited.
-- Against the clock, I have from 10:00 pm to 6:00 am. An `ask` takes 5 minutes, a hint or a new story
-  10, and all else is free. What would end after 6:00 am is refused.
 - A summary that ends soaked names the story's understudies, even one who made no difference.
 - Only an act that's in the notebook and really happened can be blamed. Blaming it again replaces
   its earlier finding, along with its partner in a pair.
-- An empty report can't be submitted. `give up` weighs the report as it stands. Against the clock,
-  both verdicts end with the time.
+- An empty report can't be submitted. `give up` weighs the report as it stands. Against the
+  clock, it too ends with "Finished at …", and `quit` doesn't.
 - `quit`, or the end of input, ends the game without giving away the answer. Nothing is saved.
