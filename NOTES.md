@@ -1,11 +1,11 @@
 # Notes
 
 ## Open questions
-- **Does a story tell me how its details really went?** It's taken to, since it says of each whether
-  it changed. So against the clock too, `notes` gives them as they really were, for free.
-- **Should `ask` prefer a detail in my notes when the words fit an unheard one just as well?** It does,
-  as without the clock. So `ask Marta about the dessert's jug` asks about [dessert], and takes 5 minutes,
-  until I've heard more. A question back would also hold up `ask Ravi about the flambé brandy`.
+- **What should `leads` cost against the clock?** It takes 10 minutes, as a hint does, even if it's a
+  repeat or lists nothing. Its ticket says that it only looks, like `notes`, and doesn't mention the
+  clock. But the list tells me where there's more to hear and who saw it, so a free one would break
+  rule 8. It could instead have another price, or be free and list only the "You might ask …" that
+  I've already heard.
 
 ## Rules that must always hold
 1. A what-if changes only the details that I named or said yes to, only in the way that I asked, and
@@ -22,6 +22,7 @@
    haven't already been told: not what happened, nor who did or would do it.
 9. The clock never runs backward or past 6:00 am, and moves only by the price of an answer that I'm
    given.
+10. `leads` changes neither my notes nor my report, and names no detail that isn't in my notes.
 
 ## Other rules
 - A real cause is an act, or a pair of acts, whose undoing keeps the banquet dry while all that
@@ -34,6 +35,8 @@
 - Luck is settled with the evening, so a what-if always ends the same way. Someone who was never
   inclined to an act doesn't do it when provoked.
 - Without the clock, a what-if may name any detail, even one that the player hasn't heard of.
+- A story tells me how its details really went, since it says of each whether it changed. So against
+  the clock too, `notes` gives them as they really were, for free.
 - Against the clock, a detail's name doesn't name it where it's only a word of another's description.
   So `what if heat lamp` needs only [lamp] in the notes, and `ask Marta about heat and lamp` needs both.
 - "You've heard nothing about …" comes before any other fault in a what-if, and gives the earliest
@@ -61,14 +64,16 @@
 - If any detail of a settled question was already so, the reply gives the earliest, and no story.
 - A `blame` or `withdraw` that describes an act as not done, or gives it the wrong doer, gets a
   question back.
-- A line of only punctuation isn't blank, so it drops a read-back. So do `time`, and a `yes` that
-  there isn't time for.
+- A line of only punctuation isn't blank, so it drops a read-back. So do `time`, `leads`, and a
+  `yes` that there isn't time for.
 - Words that fit a detail only loosely, or fit several, get a question back and change nothing.
 - `ask` goes to the first person that it mentions, by name or by job. It takes the best keyword match
-  for its subject, and reads nothing back.
+  for its subject, and reads nothing back. With or without the clock, it prefers a detail in my notes
+  to an unheard one that fits as well, so `ask Marta about the dessert's jug` asks about [dessert]
+  until I've heard more.
 - Staff never bring up their own acts, though they fidget, and they own up when the act is named.
   Someone else always saw it.
-- Questions and hints cost no points, and without the clock they're unlimited.
+- Questions, hints and `leads` cost no points, and without the clock they're unlimited.
 - A summary that ends soaked names the story's understudies, even one who made no difference.
 - Only an act that's in the notebook and really happened can be blamed. Blaming it again replaces
   its earlier finding, along with its partner in a pair.
