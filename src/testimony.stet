@@ -43,11 +43,11 @@ pub fn answer(evening: Evening, person: Person, subject: Detail) -> Answer {
     any detail: Detail { evening.happened(detail) and evening.doer(detail) == person }
   }
 
-  background = leads(evening, subject)
+  background = background_to(evening, subject)
   Answer {
     confirms: evening.saw(person, subject),
-    told: background.filter(lead => volunteers(evening, person, lead)),
-    is_holding_back: background.any(lead => evening.doer(lead) == person),
+    told: background.filter(detail => volunteers(evening, person, detail)),
+    is_holding_back: background.any(detail => evening.doer(detail) == person),
   }
 }
 
@@ -68,7 +68,7 @@ fn volunteers(evening: Evening, person: Person, detail: Detail) -> Bool {
 
 // The nearest real details that could have led to the subject, whether or not they did. Staff know
 // what they saw, but not what mattered, so this looks past the ingredients that never happened.
-fn leads(evening: Evening, subject: Detail) -> List<Detail> {
+fn background_to(evening: Evening, subject: Detail) -> List<Detail> {
   var related = Set.of(subject.ingredients())
   for detail in Detail.all.reversed() {
     if related.has(detail) and not evening.happened(detail) { related.extend(detail.ingredients()) }
