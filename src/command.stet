@@ -20,6 +20,7 @@ pub type Command =
   | submit
   | give_up
   | hint
+  | leads
   | notes
   | time
   | staff
@@ -61,6 +62,7 @@ pub fn parse(line: Str, scope: Scope) -> Command? {
     ["submit"] | ["submit", "report"] => :submit
     ["give", "up"] => :give_up
     ["hint"] => :hint
+    ["leads"] => :leads
     ["staff"] => :staff
     ["help"] => :help
     ["quit" | "exit"] => :quit

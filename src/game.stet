@@ -99,6 +99,7 @@ const help_text = """
   blame door or fan           report a pair where either would have been enough
   withdraw rum                take an act out of your report
   report, submit              read your report, or hand it in and end the game
+  leads                       list the questions that are still worth asking
   notes, hint, staff, help, give up, quit
 
   Name a detail by its word in [brackets], or describe it. A what-if in your own
@@ -117,10 +118,10 @@ const clock_offer = "For a game in which each question takes time, start it with
 
 const clock_rules = """
   You're against the clock, from 10:00 pm until 6:00 am, and "time" shows what's left. An ask takes 5
-  minutes, even if it's a repeat or they know nothing. A hint takes 10. So does a what-if story,
-  however many details it names, but one that's already in your notes is retold free. All else is
-  free, and still works once time has run out. An ask or a what-if, with its "but not", may name only
-  details that are in your notes.
+  minutes, even if it's a repeat or they know nothing. A hint or "leads" takes 10. So does a what-if
+  story, however many details it names, but one that's already in your notes is retold free. All else
+  is free, and still works once time has run out. An ask or a what-if, with its "but not", may name
+  only details that are in your notes.
   """
 
 pub fn Game.respond(edit self, line: Str) -> List<Text> {
@@ -181,7 +182,7 @@ pub fn Game.respond(edit self, line: Str) -> List<Text> {
     earlier.minutes_left - later.minutes_left
       == if Game.interview called or Game.ask called {
         5
-      } else if Game.hint called or @trials.size > (old @trials).size {
+      } else if Game.hint called or Game.leads called or @trials.size > (old @trials).size {
         10
       } else {
         0
@@ -262,7 +263,7 @@ fn Game.obey_in_time(edit self, order: Command, offered: WhatIf?) -> List<Text> 
 fn Game.price_of(self, order: Command, offered: WhatIf?) -> Minutes {
   match order {
     :interview(_) | :ask(..) => 5
-    :hint => 10
+    :hint | :leads => 10  // Both give away who has more to tell, so neither can be free.
     :what_if(question) => @price_of_story(question)
     :yes => if offered is some(question) { @price_of_story(question) } else { 0 }
     :guess(_) | :no | :blame(_) | :withdraw(_) | :report | :submit | :give_up => 0
@@ -294,6 +295,7 @@ fn Game.obey(edit self, order: Command, offered: WhatIf?) -> List<Text> {
     :submit => if @report.findings.is_empty() { @read_report() } else { @conclude() }
     :give_up => @conclude()
     :hint => paragraph(@hint())
+    :leads => @leads()
     :notes => @notes()
     :time => paragraph(@countdown?.time_line() else Confusion.unknown_command.advice)
     :staff => staff_list()
@@ -462,6 +464,12 @@ fn Game.hint(self) -> Text {
     yet", another mistake may have been enough too, so try changing two acts at once. Where an
     understudy stepped in, keep it out with "but not", since it never really happened.
     """
+}
+
+fn Game.leads(self) -> List<Text> {
+  leads = testimony.leads(@evening, @known)
+  if leads.is_empty() { return ["You have no leads left."] }
+  headed("Worth asking:", leads.map(lead => "  ask {lead.person.title} about {lead.subject.name}"))
 }
 
 fn Game.notes(self) -> List<Text> {

@@ -617,6 +617,7 @@ type Topic = dessert | soaking | lamp | cloche
 type Play =
   | ask(Person, Topic)
   | hint
+  | leads
   | what_if(Topic, Topic)
   | keep(Topic, Topic)
   | guess(is_accepted: Bool)
@@ -649,6 +650,7 @@ test "the clock agrees with a plain model, and changes no answer" (delay: u8, pl
     (line, cost, story): (Text, Int, (Set<Topic>, Topic?)?) = match play {
       :ask(person, topic) => ("ask {person.title} about {topic.name}", 5, none)
       :hint => ("hint", 10, none)
+      :leads => ("leads", 10, none)
       :what_if(a, b) => ("what if {a.name} and {b.name}", 10, (Set.of([a, b]), none))
       :keep(a, b) if a == b => ("what if {a.name} but not {b.name}", 0, none)
       :keep(a, b) => ("what if {a.name} but not {b.name}", 10, (Set.of([a]), b))
@@ -799,6 +801,7 @@ const probe_frames: List<Str> = [
   "withdraw WHO X",
   "notes",
   "report",
+  "leads",
 ]
 
 fn Probe.line(self) -> Text {
@@ -862,4 +865,87 @@ test "a doer's name doesn't turn an act that I haven't heard of into a detail th
   doer = each("", "Benno", "Ravi's")
   expect game.say("ask Marta about {doer} covering the dessert")
     == "You've heard nothing about [cloche] yet."
+}
+
+// The reply to `leads` that lists these questions.
+fn worth_asking(questions_left: [Str]) -> List<Text> {
+  var lines: List<Text> = ["Worth asking:"]
+  for question in questions_left { lines.push("  ask {question}") }
+  lines
+}
+
+test "a lead names whoever would tell me most, or the first of the staff in a tie" {
+  (number, question) = each((7, "Ravi about soaking"), (1, "Felix about soaking"))
+  var game = Game(Evening(u64(number)))
+  expect game.respond("leads") == worth_asking([question])
+}
+
+test "leads come and go as I ask, with the latest detail first" {
+  var game = Game(Evening(7))
+  _ = game.say("ask Ines about soaking")
+  expect game.respond("leads") == worth_asking(["Ravi about soaking", "Felix about buzzer"])
+
+  _ = game.say("ask Ravi about soaking")
+  expect game.respond("leads")
+    == ["Worth asking:", "  ask Ravi about alarm", "  ask Felix about buzzer"]
+}
+
+test "a story's details are leads, whether they happened or not" {
+  var game = Game(Evening(7))
+  _ = game.say("what if lamp")
+  expect game.respond("leads") == worth_asking([
+    "Ines about soaking",
+    "Ravi about alarm",
+    "Odile about flame",
+    "Odile about fumes",
+  ])
+
+  game = Game(Evening(7))
+  _ = game.say("what if measure")
+  expect game.respond("leads")
+    == worth_asking(["Ravi about soaking", "Odile about fuel", "Odile about splash"])
+  expect not game.evening.happened(:fuel) and not game.evening.happened(:splash)
+}
+
+test "following the first lead each time uses them all up" {
+  var game = Game(Evening(7)), asked = List<Text>()
+  while game.respond("leads") is ["Worth asking:", first, ..] {
+    _ = game.say(first)
+    asked.push(first)
+  }
+
+  expect asked.size == 21 and asked.last() == "  ask Ines about napkin"
+  expect game.respond("leads") == ["You have no leads left."]
+  expect game.say("hint").starts_with("You've heard it all")
+}
+
+test "leads leaves my notes and report alone, and drops a read-back" {
+  var game = Game(Evening(7))
+  for line in ["ask Marta", "blame lamp"] { _ = game.say(line) }
+  papers = (game.say("notes"), game.say("report"))
+  listed = worth_asking(["Ravi about soaking", "Ines about napkin"])
+  expect game.respond("leads") == listed and game.respond("leads") == listed
+  expect (game.say("notes"), game.say("report")) == papers
+
+  expect game.say("what if the lamp had been broken").ends_with(`Type "yes" to hear it.`)
+  expect game.respond("leads") == listed
+  expect game.say("yes") == "There's no question waiting for a yes or a no."
+}
+
+test "the introduction and help list leads" {
+  var game = each(Game(Evening(7)), timed())
+  for lines in [game.introduction(), game.respond("help")] {
+    expect lines.any(line => line.starts_with("leads "))
+  }
+}
+
+test "against the clock, leads takes as long as a hint, since it tells me who knows more" {
+  var game = timed()
+  expect game.say("leads") == "{fresh_reply("leads")} Time: 10:10 pm (470 minutes left)."
+
+  game.known.extend(Detail.all)
+  expect game.respond("leads") == ["You have no leads left.", "Time: 10:20 pm (460 minutes left)."]
+
+  for _ in 0..91 { _ = game.say("ask Marta") }
+  expect game.respond("leads") == ["There isn't time for that.", "Time: 5:55 am (5 minutes left)."]
 }

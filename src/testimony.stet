@@ -61,6 +61,17 @@ pub fn best_to_ask(evening: Evening, subject: Detail, known: Set<Detail>) -> Per
   if news[best] > 0 { Person.all[best] } else { none }
 }
 
+// A question that's still worth asking.
+pub data Lead { person: Person, subject: Detail }
+
+// The latest subject comes first.
+pub fn leads(evening: Evening, known: Set<Detail>) -> List<Lead> {
+  Detail.all.reversed().filter_map(subject => {
+    if not known.has(subject) { return none }
+    Lead { person: try best_to_ask(evening, subject, known), subject }
+  })
+}
+
 // Nobody brings up their own mistakes.
 fn volunteers(evening: Evening, person: Person, detail: Detail) -> Bool {
   evening.saw(person, detail) and evening.doer(detail) != person
