@@ -949,3 +949,49 @@ test "against the clock, leads takes as long as a hint, since it tells me who kn
   for _ in 0..91 { _ = game.say("ask Marta") }
   expect game.respond("leads") == ["There isn't time for that.", "Time: 5:55 am (5 minutes left)."]
 }
+
+// The ticket's rule for leads, worked out by putting every question to a copy of the game.
+fn Game.leads_by_asking(self) -> List<Text> {
+  var lines = List<Text>()
+  for subject in reverse Detail.all {
+    if not @known.has(subject) { continue }
+
+    var most = 0, best: Text? = none
+    for person in Person.all {
+      question = "ask {person.title} about {subject.name}"
+      var trial = copy self
+      reply = trial.say(question)
+      news =
+        Detail.all.count(detail => not @known.has(detail) and reply.contains("[{detail.name}]"))
+      if news > most { (most, best) = (news, question) }
+    }
+
+    if best is some(question) { lines.push("  {question}") }
+  }
+
+  if lines.is_empty() { ["You have no leads left."] } else { ["Worth asking:"] + lines }
+}
+
+test "leads agrees with asking everyone about all that's in my notes, and changes nothing" (
+  number: u64,
+  heard: List<Detail>,
+) {
+  set_time_limit(120s)
+  var game = Game(Evening(number))
+  game.known.extend(heard)
+  before = game
+  expect game.respond("leads") == before.leads_by_asking()
+  expect game == before
+}
+
+test "any lead can be typed just as it's printed, with or without the clock" {
+  (evening, is_limited, knows_the_rest) = (Evening(7), each(true, false), each(true, false))
+  for subject in Detail.all {
+    known = if knows_the_rest { Set.of(Detail.all) } else { Set.of([subject]) }
+    scope = Scope(evening, known, is_limited)
+    for person in Person.all {
+      expect command.parse("  ask {person.title} about {subject.name}", scope)
+        == Command.ask(person, subject)
+    }
+  }
+}

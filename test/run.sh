@@ -31,8 +31,9 @@ awk 'BEGIN { printf "what if"; for (i = 0; i < 20000; i++) printf " the door had
 "$PROGRAM" 7 < wordy > out
 expect_text '=> Changing [door] and [wine] and [lamp]: dry.'
 
-awk 'BEGIN { for (i = 0; i < 10000; i++) print "what if lamp\nask ravi about alarm\nhint" }' > many
+awk 'BEGIN { for (i = 0; i < 10000; i++) print "what if lamp\nask ravi about alarm\nhint\nleads" }' > many
 "$PROGRAM" 7 < many > out
+expect_text 'Worth asking:'
 expect_text 'for another day'
 
 { echo 'ask Marta'; cat long wordy; } | "$PROGRAM" --clock 7 > out
