@@ -149,7 +149,7 @@ pub fn Game.respond(edit self, line: Str) -> List<Text> {
   claim if command.parse failed Unheard(_) { has_same_papers(self, old self) }
   claim if Game.objection_to_blaming returned some(_) { has_same_papers(self, old self) }
   claim every command.parse returned order {
-    if order is some(:guess(_) | :no | :submit | :time)
+    if order is some(:guess(_) | :no | :submit | :time | :leads)
         or (order is some(:yes) and old @offered is none) {
       has_same_papers(self, old self)
     }
@@ -162,6 +162,11 @@ pub fn Game.respond(edit self, line: Str) -> List<Text> {
         @known.has(detail) == (detail == already.detail or (old @known).has(detail))
       }
     }
+  }
+
+  // Leads are those of this evening and these very notes.
+  claim before testimony.leads(searched, heard) {
+    identical(searched, old @evening) and identical(heard, old @known)
   }
 
   // Only a blame or a withdraw changes the report.
@@ -205,7 +210,10 @@ pub fn Game.respond(edit self, line: Str) -> List<Text> {
     has_same_notes(self, old self)
   }
 
-  // Nor is anything that isn't in them asked about, rerun, read back or offered.
+  // Nor does a free reply look at what the staff could tell.
+  claim if @countdown is not none and @countdown == old @countdown { testimony.answer never called }
+
+  // Nor is anything that isn't in the notes asked about, rerun, read back or offered.
   claim before Game.ask(_, _, subject) { old @countdown is none or (old @known).has(subject) }
   claim before Game.what_if(_, asked) { old @countdown is none or names_only(asked, old @known) }
   claim before Game.read_back(_, guess) { old @countdown is none or names_only(guess, old @known) }

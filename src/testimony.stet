@@ -53,23 +53,73 @@ pub fn answer(evening: Evening, person: Person, subject: Detail) -> Answer {
 
 // Somebody who'd add to what's `known` if they were asked about the subject.
 pub fn best_to_ask(evening: Evening, subject: Detail, known: Set<Detail>) -> Person? {
+  claim (result is none) == every person: Person { news_from(evening, person, subject, known) == 0 }
+  claim if result is some(person) { tells_most(evening, person, subject, known) }
+
   news = Person.all.map(person => {
     answer(evening, person, subject).told.count(detail => not known.has(detail))
   })
 
+  prove every person: Person { Person.all[Int(person)] == person }
+  prove every person: Person {
+    news[Int(person)] == news_from(evening, person, subject, known)
+  }
+
   best = try news.find_max_by(count => count)
+  prove Int(Person.all[best]) == best
+  prove news[best] == news_from(evening, Person.all[best], subject, known)
   if news[best] > 0 { Person.all[best] } else { none }
+}
+
+// How many details this person would add to what's `known`.
+spec fn news_from(evening: Evening, person: Person, subject: Detail, known: Set<Detail>) -> Int {
+  answer(evening, person, subject).told.count(detail => not known.has(detail))
+}
+
+// They'd add something, nobody would add more, and nobody before them would add as much.
+spec fn tells_most(evening: Evening, person: Person, subject: Detail, known: Set<Detail>) -> Bool {
+  most = news_from(evening, person, subject, known)
+  most > 0 and every other: Person {
+    news = news_from(evening, other, subject, known)
+    news < most or (news == most and Int(person) <= Int(other))
+  }
 }
 
 // A question that's still worth asking.
 pub data Lead { person: Person, subject: Detail }
 
-// The latest subject comes first.
 pub fn leads(evening: Evening, known: Set<Detail>) -> List<Lead> {
-  Detail.all.reversed().filter_map(subject => {
-    if not known.has(subject) { return none }
-    Lead { person: try best_to_ask(evening, subject, known), subject }
-  })
+  claim every lead in result { known.has(lead.subject) }
+  claim every lead in result { tells_most(evening, lead.person, lead.subject, known) }
+
+  // None is missed.
+  claim every subject: Detail, person: Person {
+    if known.has(subject) and news_from(evening, person, subject, known) > 0 {
+      result.any(lead => lead.subject == subject)
+    }
+  }
+
+  // The latest subject comes first, and none comes twice.
+  claim every below in 0..result.size {
+    every above in 0..below { Int(result[above].subject) > Int(result[below].subject) }
+  }
+
+  proof details.all_are_in_order()
+  var found = List<Lead>()
+  for at, subject in reverse Detail.all {
+    invariant every lead in found { Int(lead.subject) >= at }
+    invariant every later: Detail, person: Person {
+      if Int(later) >= at and known.has(later) and news_from(evening, person, later, known) > 0 {
+        found.any(lead => lead.subject == later)
+      }
+    }
+
+    if known.has(subject) and best_to_ask(evening, subject, known) is some(person) {
+      found.push(Lead { person, subject })
+    }
+  }
+
+  found
 }
 
 // Nobody brings up their own mistakes.
