@@ -99,6 +99,7 @@ pub proof fn only_the_truth_earns_full_marks(evening: Evening, report: Report) {
       :alone(first) | :either(first, _) => first
     }
 
+    // The act was blamed and not cleared, so it has a cause.
     prove report.blames(act) and not verdict.cleared.has(act)
 
     // Its cause is in the report too, and no act is in two findings, so this finding is that cause.
