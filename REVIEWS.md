@@ -67,3 +67,60 @@ The game does these as README.md or NOTES.md says, but they could hurt a player.
 - **`ask` may answer about something else, and not say what.** In evening 7 against the clock, after
   `ask Marta`, `ask Odile about the fire` takes 5 minutes and is taken to be about [napkin]. Her reply
   names no detail, and sends me to Ines "about it".
+
+## 2027-01-08, a second review, at 7d1aaff
+
+The code is as it was for the review above, so its five bugs stand, and aren't repeated here.
+
+### What I tried
+- In 300 evenings I followed `hint` to its end, and checked the printed testimony, chains, names of
+  those responsible and reasons under "Wrongly blamed" against the table of details. I ran the clock
+  down in each, checking every price, free retelling, refusal and printed time. All agreed.
+- I typed 60,000 what-ifs made of up to three of the game's sentences, with and without their names in
+  brackets. None ran wrongly. Against the clock, no sentence from my notes was refused as unheard.
+- I played on a terminal, with Ctrl-D, a stop and a resume, and bytes that aren't UTF-8, and gave it an
+  input that doesn't block and lines of 20,000 clauses. I changed and withdrew earlier findings.
+- I tried questions with several "but not"s, and ways of saying whom to ask. All three bugs are in those.
+
+### Bugs
+Each input starts a new game without the clock.
+
+6. **A detail that I ask to change is kept, if it comes between two "but not"s.** In evening 46,
+   `what if measure` names the understudy [splash], and `what if coats` names [stack]. Put the two
+   follow-ups together: `what if measure but not splash and coats but not stack`.
+   - Right: `=> Changing [coats] and [measure] but not [splash] or [stack]: dry.`, or a question back.
+     The second "but not" sets [stack] against [coats]. NOTES.md says that a phrase that might share
+     another's denial is unsettled, and README.md that the game "never runs a what-if on a guess".
+   - Got: at once, `=> Changing [measure] but not [coats] or [splash] or [stack]: still soaked.`
+     [coats] is a real cause by itself, and this makes it look innocent unless I read the summary closely.
+   - A comma doesn't help. In evening 7, `what if bass but not wave, and table but not wave` keeps
+     [table] and ends soaked, though those two are the real pair. It happens against the clock too.
+
+7. **A plain `ask` is taken to be about a detail that I never mentioned.** Evening 7, after `ask Ravi`:
+   `ask Felix the junior waiter`, or `ask Ines the head waiter`, which is just how `staff` lists them.
+   - Right: what they saw and whom they blame, as the first of those gets at the start of the game.
+   - Got: `Do you mean [flame]? Ask again with the word in brackets.` And `ask Ines the waiter` gets,
+     at once, her answer about [flame], for 5 minutes against the clock.
+   - So too in evening 0, after `what if soup` and `ask Marta`: `ask Marta again` gets "Yes, Odile
+     salted the soup twice, so it had to be made again [soup]."
+
+8. **If I call someone by their job, my subject is dropped unless I say "about".** Evening 7:
+   `ask the bartender why the sprinklers opened`, or `ask the bartender [soaking]`.
+   - Right: Ravi's answer about [soaking], which tells me of [alarm], as both lines get with "Ravi".
+     NOTES.md says that `ask` finds its person "by name or by job", and takes the best keyword match
+     for its subject.
+   - Got: his general account, as for a plain `ask Ravi`, with no sign that the subject was ignored.
+     Against the clock it takes 5 minutes, and so does `ask the bartender [lamp]`, where
+     `ask Ravi [lamp]` is refused for free.
+
+### For the owner to decide
+The game does these as README.md or NOTES.md says, but they could hurt a player.
+- **An innocent act can pass the test for a pair.** In evening 11, `what if measure` and
+  `what if kirsch` both end soaked, and `what if measure and kirsch` ends dry, just as a real pair does.
+  But `blame measure or kirsch` scores -1, where `blame measure` scores 2. The dry story gives no
+  warning, and only the earlier "Understudy: [splash]" is a clue. At least 135 of evenings 0 to 399
+  have such an act.
+- **Half of a pair takes its partner out of my report, and nothing says so.** In evening 7, after
+  `what if bass and table` and `blame bass or table`, a later `blame bass` drops [table], and
+  `withdraw bass` drops both. The report is printed, so I can see it, but `help` and README.md don't
+  give the rule.
