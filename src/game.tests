@@ -995,3 +995,18 @@ test "any lead can be typed just as it's printed, with or without the clock" {
     }
   }
 }
+
+test "a change between two but nots isn't kept" {
+  (number, line) = each(
+    (46, "what if measure but not splash and coats but not stack"),
+    (7, "what if bass but not wave, and table but not wave"),
+  )
+  var game = Game(Evening(u64(number)))
+  notes = game.say("notes")
+  refusal = game.respond(line)
+  expect game.trials == []
+  expect refusal.any(shown => shown.contains(`"what if door and rum but not fan or splash"`))
+  expect game.say("yes") == nothing_waiting and game.say("notes") == notes
+  expect fresh_reply("what if measure and coats but not splash or stack", 46)
+    .ends_with("=> Changing [coats] and [measure] but not [splash] or [stack]: dry.")
+}
