@@ -392,3 +392,38 @@ test "whoever is mentioned first is the one who's asked" {
     }
   }
 }
+
+table Joint     | text: Str    | begins_keeps: Bool {
+  and_word      | " and "      | false
+  or_word       | " or "       | false
+  comma         | ", "         | false
+  comma_and     | ", and "     | false
+  ampersand     | " & "        | false
+  plus          | "+"          | false
+  slash         | "/"          | false
+  semicolon     | "; "         | false
+  but_not       | " but not "  | true
+  comma_but_not | ", but not " | true
+}
+
+fn in_order(named: Set<Detail>) -> List<Detail> { Detail.all.filter(detail => named.has(detail)) }
+
+test "a what-if changes all before its only but not, and keeps all after it" (
+  first: Detail,
+  rest: List<(Joint, Detail)>,
+) {
+  scope = Scope(Evening(7), Set.of(Detail.all))
+  var line = "what if {first.name}", changes = Set.of([first]), keeps = Set<Detail>(), turns = 0
+  for (joint, detail) in rest {
+    line.add("{joint.text}{detail.name}")
+    if joint.begins_keeps { turns += 1 }
+    if turns == 0 { changes.add(detail) } else { keeps.add(detail) }
+
+    if turns > 1 or changes.has_any(keeps) {
+      expect parse(line, scope) fails Confusion(_)
+    } else {
+      asked = WhatIf { flipped: in_order(changes), kept: in_order(keeps) }
+      expect (line, parse(line, scope)) == (line, some(Command.what_if(asked)))
+    }
+  }
+}
