@@ -36,6 +36,7 @@ pub table Confusion   | advice: Str {
   no_person           | "Ask whom? Type \"staff\" to see who's here."
   flipped_and_kept    | "A detail can't both change and stay as it was."
   stray_but           | "Only \"but not\" keeps a detail, as in \"what if rum but not splash\". To change both, use \"and\"."
+  second_but_not      | "Give all the changes first, and then all that's kept, in one list each, as in \"what if door and rum but not fan or splash\"."
   not_a_pair          | "A pair is two different acts, as in \"blame door or fan\"."
   excused_in_blame    | "Name only the acts to blame, as in \"blame lamp\". Your report is as it was."
   excused_in_withdraw | "Name only the acts to take out, as in \"withdraw lamp\". Your report is as it was."
@@ -131,6 +132,9 @@ fn parse_what_if(lead_in: [Text], words: [Text], scope: Scope) -> Command {
   parts = words.split_where(word => word == "but")
   if parts[1..].any(part => part is not ["not", ..]) { fail Confusion.stray_but }
 
+  // In "rum but not splash and door but not fan", nothing says which side the door is on.
+  if count_but_nots(lead_in) + count_but_nots(words) > 1 { fail Confusion.second_but_not }
+
   var changes = wording.changes_in(parts[0], scope)
   if not wording.only_asks_what_happens(lead_in) {
     for edit change in changes { change.happens = none }
@@ -138,6 +142,10 @@ fn parse_what_if(lead_in: [Text], words: [Text], scope: Scope) -> Command {
 
   keeps = parts[1..].flat_map(part => wording.keeps_in(part[1..], scope))
   decide_what_if(changes, keeps, scope)
+}
+
+fn count_but_nots(words: [Text]) -> Int {
+  words.split_where(word => word == "but")[1..].count(part => part is ["not", ..])
 }
 
 fn decide_what_if(changes: [Wish], keeps: [Wish], scope: Scope) -> Command {

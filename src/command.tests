@@ -33,6 +33,9 @@ test "what-ifs" {
   ) fails naming.Unclear { .. }
 
   expect read(each("what if but rum", "what if rum but")) fails Confusion.stray_but
+  expect read(
+    "what happens, but not to the fan, if rum but not splash"
+  ) fails Confusion.second_but_not
 }
 
 test "findings" {
@@ -54,9 +57,13 @@ test "a detail is kept after but not, and after no other but" {
   (evening, known) = (Evening(1), Set.of(Detail.all))
   start = each("what if rain", "what if rain but not wind")
   for detail in Detail.all[2..] {
-    expect parse("{start} but not {detail.name}", Scope(evening, known)) is some(:what_if(question))
-      and question.flipped == [:rain]
-      and question.kept == if start.ends_with("wind") { [:wind, detail] } else { [detail] }
+    line = "{start} but not {detail.name}"
+    if start.ends_with("wind") {
+      expect parse(line, Scope(evening, known)) fails Confusion.second_but_not
+    } else {
+      expect parse(line, Scope(evening, known))
+        == :what_if(WhatIf { flipped: [:rain], kept: [detail] })
+    }
 
     for wording in ["{detail.name}", "no {detail.name}", detail.entry.yes, detail.entry.no] {
       if wording.starts_with("not ") { continue }

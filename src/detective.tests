@@ -75,7 +75,8 @@ fn Detective.blame(edit self, acts: [Str]) {
 // Keeps out each understudy that has been met, and asks again if another steps in.
 fn Detective.story_without(edit self, acts: Str) -> Text {
   loop {
-    tale = @say("what if {acts}{@understudies.map(name => " but not {name}").join("")}")
+    kept = if @understudies.is_empty() { "" } else { " but not {@understudies.join(" and ")}" }
+    tale = @say("what if {acts}{kept}")
     newcomers = tale.cut_text("Understudy: ").1 else return tale
     @understudies.push("{newcomers.cut('.').0}")
   }
