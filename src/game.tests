@@ -1010,3 +1010,28 @@ test "a change between two but nots isn't kept" {
   expect fresh_reply("what if measure and coats but not splash or stack", 46)
     .ends_with("=> Changing [coats] and [measure] but not [splash] or [stack]: dry.")
 }
+
+test "any spaces or tabs between names in brackets read as one space" {
+  gap = each("  ", "\t", " \t ")
+  expect fresh_reply("what if [wine]{gap}[measure] but not [splash]", 11)
+    .ends_with("=> Changing [wine] and [measure] but not [splash]: dry.")
+
+  var game = Game(Evening(0))
+  _ = game.say("what if band and amplifier")
+  _ = game.say("blame [band]{gap}[amplifier]")
+  expect game.report.findings == [Detail.amplifier, :band].map(act => Cause.alone(act.fact()))
+}
+
+test "a name in brackets isn't taken for part of another's description" {
+  gap = each(" with ", " - ")
+  var game = Game(Evening(11))
+  refusal = game.say("what if [wine]{gap}[measure] but not [splash]")
+  expect game == Game(Evening(11))
+  expect refusal.starts_with("Each name in brackets is a separate detail.")
+
+  game = Game(Evening(0))
+  _ = game.say("what if band and amplifier")
+  expect game.say("blame [band]{gap}[amplifier]") == refusal and game.report.findings == []
+  report = game.say("blame band and amplifier")
+  expect game.say("withdraw [band]{gap}[amplifier]") == refusal and game.say("report") == report
+}
