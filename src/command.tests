@@ -434,3 +434,72 @@ test "a what-if changes all before its only but not, and keeps all after it" (
     }
   }
 }
+
+// The details that a line changes, keeps, blames or withdraws, or none if it gets no further.
+fn details_counted(line: Str, scope: Scope) -> List<Detail>? {
+  order = parse(line, scope) catch _ { return none }
+  match try order {
+    :what_if(asked) | :guess(asked) => asked.flipped + asked.kept
+    :blame(findings) => findings.flat_map(finding => finding.acts()).map(act => Detail.all[act])
+    :withdraw(acts) => acts
+    else => panic("{line} is no what-if, blame or withdraw")
+  }
+}
+
+test "every name in brackets counts, whatever comes between them" {
+  scope = Scope(Evening(7), Set.of(Detail.all))
+  frame = each(
+    "what if X GAP Y",
+    "what if soaking but not X GAP Y",
+    "what happens to X if GAP Y",
+    "blame X GAP Y",
+    "blame urn or X GAP Y",
+    "withdraw X GAP Y",
+  )
+  for second in Detail.all {
+    // A name is most easily lost beside a detail whose description has it.
+    words = naming.words_of("rain {second.entry.yes} {second.entry.no}")
+    for first in Detail.all.filter(detail => detail != second and words.has(detail.name)) {
+      for gap in ["", "with", "-", "the", "'s", "zzz", "\u{a0}"] {
+        for (x, y) in [(first, second), (second, first)] {
+          line = frame.replace("X", prose.tag(x)).replace("Y", prose.tag(y)).replace("GAP", gap)
+          counted = details_counted(line, scope) else continue
+          expect (line, counted.has(x) and counted.has(y)) == (line, true)
+        }
+      }
+    }
+  }
+}
+
+test "so does a name that's put in brackets inside another detail's description" {
+  (evening, verb) = (Evening(7), each("what if", "what if soaking but not", "blame", "withdraw"))
+  scope = Scope(evening, Set.of(Detail.all))
+  for detail in Detail.all {
+    for happens in [true, false] {
+      clause = prose.clause(evening, detail, happens)
+      words = naming.words_of(clause)
+      for other in Detail.all.filter(each => each != detail and words.has(each.name)) {
+        line = "{verb} {clause.replace(other.name, prose.tag(other))} {prose.tag(detail)}"
+        counted = details_counted(line, scope) else continue
+        expect (line, counted.has(detail) and counted.has(other)) == (line, true)
+      }
+    }
+  }
+}
+
+type Blank = space | tab
+
+test "a run of spaces and tabs reads as one space" (pieces: List<(Size, Blank, List<Blank>)>) {
+  choices: List<Str> = ["[wine]", "[measure]", "the", "[", "]", "&", ",", "lamp"]
+  var plain = "", spaced = ""
+  for (pick, blank, more) in pieces {
+    piece = choices[pick % choices.size]
+    plain.add("{piece} ")
+    spaced.add(piece)
+    for next in [blank] + more {
+      spaced.add(if next is :space { " " } else { "\t" })
+    }
+  }
+
+  expect naming.words_of(spaced) == naming.words_of(plain)
+}
