@@ -23,6 +23,8 @@
 9. The clock never runs backward or past 6:00 am, and moves only by the price of an answer that I'm
    given.
 10. `leads` changes neither my notes nor my report, and names no detail that isn't in my notes.
+11. No name that I put in brackets is silently left out of a story, a read-back or a change to my
+    report.
 
 ## Other rules
 - A real cause is an act, or a pair of acts, whose undoing keeps the banquet dry while all that
@@ -54,7 +56,9 @@
   stands for its happening, unless it's named for what went missing, as [brandy] is.
 - Names with nothing between them, as in `what if heat lamp`, describe one detail, and must settle it.
   So `what if kirsch splash` changes only [splash].
-- "&" and "+" are read as "and", "/" as "or", and ";" as a comma. Names in brackets are always separate.
+- "&" and "+" are read as "and", "/" as "or", and ";" as a comma. Any run of spaces or tabs is one space.
+- Every name between brackets has to count, with any ending, and on its own side of "but not". So
+  `what if [heat lamp]` is refused. That refusal comes before "In fact, …".
 - Between "what" and "if", anything more than "would have happened" or the like leaves a question
   unsettled.
 - Bare names may come before described details, and go the other way. A phrase that might share

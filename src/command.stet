@@ -37,6 +37,7 @@ pub table Confusion   | advice: Str {
   flipped_and_kept    | "A detail can't both change and stay as it was."
   stray_but           | "Only \"but not\" keeps a detail, as in \"what if rum but not splash\". To change both, use \"and\"."
   second_but_not      | "Give all the changes first, and then all that's kept, in one list each, as in \"what if door and rum but not fan or splash\"."
+  bracket_left_out    | "Each name in brackets is a separate detail. Give just the names, with \"and\" or \"or\" between them."
   not_a_pair          | "A pair is two different acts, as in \"blame door or fan\"."
   excused_in_blame    | "Name only the acts to blame, as in \"blame lamp\". Your report is as it was."
   excused_in_withdraw | "Name only the acts to take out, as in \"withdraw lamp\". Your report is as it was."
@@ -52,9 +53,11 @@ pub fn parse(line: Str, scope: Scope) -> Command? {
   claim if succeeds and result is some(:what_if(asked) | :guess(asked)) { is_within(asked, scope) }
   claim if fails AlreadySo(already) { scope.has(already.detail) }
 
-  words = naming.words_of(line)
+  tokens = naming.tokens_of(line)
+  verb_at = tokens.find_where(token => not naming.is_mark(token)) else return none
+  rest = tokens[verb_at + 1..]
+  words = naming.words_in(tokens)
   match words {
-    [] => none
     ["yes" | "y"] => :yes
     ["no"] => :no
     ["notes" | "notebook"] => :notes
@@ -68,11 +71,10 @@ pub fn parse(line: Str, scope: Scope) -> Command? {
     ["help"] => :help
     ["quit" | "exit"] => :quit
     ["ask" | "question" | "interview" | "talk", ..] => parse_question(words[1..], scope)
-    ["what", ..] if words.find("if") is some(at) =>
-      parse_what_if(words[1..at], words[at + 1..], scope)
-    ["whatif" | "suppose" | "if", ..] => parse_what_if([], words[1..], scope)
-    ["blame" | "accuse", ..] => parse_blame(words[1..], scope)
-    ["withdraw", ..] => parse_withdraw(words[1..], scope)
+    ["what", ..] if rest.find("if") is some(at) => parse_what_if(rest[..at], rest[at + 1..], scope)
+    ["whatif" | "suppose" | "if", ..] => parse_what_if([], rest, scope)
+    ["blame" | "accuse", ..] => parse_blame(rest, scope)
+    ["withdraw", ..] => parse_withdraw(rest, scope)
     [first, ..] if Person.from_name(first) is not none => parse_question(words, scope)
     else => fail Confusion.unknown_command
   }
@@ -112,14 +114,22 @@ fn subject_in(words: [Text], scope: Scope) -> Detail {
 }
 
 // This comes before any other fault in a question, and sees names that its reading would pass over.
-fn refuse_unheard(parts: [[Text]], scope: Scope) {
+fn refuse_unheard(parts: [[Text]], scope: Scope, bracketed: [Detail] = []) {
   if scope.is_limited {
-    scope.admit(parts.flat_map(part => wording.details_in(part, scope)))
+    scope.admit(parts.flat_map(part => wording.details_in(part, scope)) + bracketed)
   }
 }
 
-// Reads "rum and measure", or "rum but not splash". `lead_in` came between "what" and "if".
-fn parse_what_if(lead_in: [Text], words: [Text], scope: Scope) -> Command {
+// Words are read without their brackets, so a name in them can pass for part of another detail's
+// description, as [measure] does in "[wine] with [measure]".
+fn refuse_left_out(bracketed: [Detail], counted: [Detail]) {
+  claim succeeds == bracketed.all(detail => counted.has(detail))
+
+  if not bracketed.all(detail => counted.has(detail)) { fail Confusion.bracket_left_out }
+}
+
+// Reads "rum and measure", or "rum but not splash". `opening` came between "what" and "if".
+fn parse_what_if(opening: [Text], tokens: [Text], scope: Scope) -> Command {
   claim if succeeds { result is :what_if(_) | :guess(_) }
   claim if succeeds {
     any decide_what_if returned decision { decision == result }
@@ -128,7 +138,12 @@ fn parse_what_if(lead_in: [Text], words: [Text], scope: Scope) -> Command {
   claim if succeeds and result is :what_if(asked) | :guess(asked) { is_within(asked, scope) }
   claim if fails AlreadySo(already) { scope.has(already.detail) }
 
-  refuse_unheard([lead_in, words], scope)
+  (lead_in, words) = (naming.words_in(opening), naming.words_in(tokens))
+  but_at = tokens.find("but") else tokens.size
+  to_change = wording.bracketed_in(opening + tokens[..but_at])
+  to_keep = wording.bracketed_in(tokens[but_at..])
+  refuse_unheard([lead_in, words], scope, to_change + to_keep)
+
   parts = words.split_where(word => word == "but")
   if parts[1..].any(part => part is not ["not", ..]) { fail Confusion.stray_but }
 
@@ -141,6 +156,8 @@ fn parse_what_if(lead_in: [Text], words: [Text], scope: Scope) -> Command {
   }
 
   keeps = parts[1..].flat_map(part => wording.keeps_in(part[1..], scope))
+  refuse_left_out(to_change, details_of(changes))
+  refuse_left_out(to_keep, details_of(keeps))
   decide_what_if(changes, keeps, scope)
 }
 
@@ -201,13 +218,17 @@ fn details_of(wishes: [Wish]) -> List<Detail> {
 }
 
 // "lamp and cloche" are a cause each, but "bass or table" is one pair.
-fn parse_blame(words: [Text], scope: Scope) -> Command {
+fn parse_blame(tokens: [Text], scope: Scope) -> Command {
   claim if succeeds {
     result is :blame(findings) and findings.all(causes.is_in_order)
   }
 
+  words = naming.words_in(tokens)
   if naming.denies_or_excepts(words) { fail Confusion.excused_in_blame }
-  acts = wording.acts_in(words, scope).map(act => act.fact())
+  named = wording.acts_in(words, scope)
+  refuse_left_out(wording.bracketed_in(tokens), named)
+
+  acts = named.map(act => act.fact())
   if not words.any(word => word is "or" | "either" | "pair") {
     return :blame(acts.map(act => Cause.alone(act)))
   }
@@ -216,7 +237,10 @@ fn parse_blame(words: [Text], scope: Scope) -> Command {
   :blame([:either(first, second)])
 }
 
-fn parse_withdraw(words: [Text], scope: Scope) -> Command {
+fn parse_withdraw(tokens: [Text], scope: Scope) -> Command {
+  words = naming.words_in(tokens)
   if naming.denies_or_excepts(words) { fail Confusion.excused_in_withdraw }
-  :withdraw(wording.acts_in(words, scope))
+  acts = wording.acts_in(words, scope)
+  refuse_left_out(wording.bracketed_in(tokens), acts)
+  :withdraw(acts)
 }

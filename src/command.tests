@@ -435,15 +435,18 @@ test "a what-if changes all before its only but not, and keeps all after it" (
   }
 }
 
-// The details that a line changes, keeps, blames or withdraws, or none if it gets no further.
-fn details_counted(line: Str, scope: Scope) -> List<Detail>? {
-  order = parse(line, scope) catch _ { return none }
-  match try order {
-    :what_if(asked) | :guess(asked) => asked.flipped + asked.kept
-    :blame(findings) => findings.flat_map(finding => finding.acts()).map(act => Detail.all[act])
-    :withdraw(acts) => acts
+// Those of `named` that the line passes over, though it's read back or carried out.
+fn left_out(line: Str, named: [Detail], scope: Scope) -> List<Detail> {
+  order = parse(line, scope) catch _ { return [] }
+  counted = match order {
+    some(:what_if(asked) | :guess(asked)) => asked.flipped + asked.kept
+    some(:blame(findings)) =>
+      findings.flat_map(finding => finding.acts()).map(act => Detail.all[act])
+    some(:withdraw(acts)) => acts
     else => panic("{line} is no what-if, blame or withdraw")
   }
+
+  named.filter(detail => not counted.has(detail))
 }
 
 test "every name in brackets counts, whatever comes between them" {
@@ -463,8 +466,7 @@ test "every name in brackets counts, whatever comes between them" {
       for gap in ["", "with", "-", "the", "'s", "zzz", "\u{a0}"] {
         for (x, y) in [(first, second), (second, first)] {
           line = frame.replace("X", prose.tag(x)).replace("Y", prose.tag(y)).replace("GAP", gap)
-          counted = details_counted(line, scope) else continue
-          expect (line, counted.has(x) and counted.has(y)) == (line, true)
+          expect (line, left_out(line, [x, y], scope)) == (line, [])
         }
       }
     }
@@ -480,8 +482,7 @@ test "so does a name that's put in brackets inside another detail's description"
       words = naming.words_of(clause)
       for other in Detail.all.filter(each => each != detail and words.has(each.name)) {
         line = "{verb} {clause.replace(other.name, prose.tag(other))} {prose.tag(detail)}"
-        counted = details_counted(line, scope) else continue
-        expect (line, counted.has(detail) and counted.has(other)) == (line, true)
+        expect (line, left_out(line, [detail, other], scope)) == (line, [])
       }
     }
   }

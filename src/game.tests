@@ -698,6 +698,7 @@ test "against the clock, a question about what I haven't heard of is refused for
     ("what if the moon was blue and lamp", "lamp"),
     ("what if lamp but not lamp", "lamp"),
     ("what if dessert but lamp", "lamp"),
+    ("what if [heat] lamp", "heat"),
   )
   var game = timed()
   expect game.respond(line) == ["You've heard nothing about [{name}] yet."]

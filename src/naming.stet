@@ -3,27 +3,40 @@ import ./details { Detail }
 import ./scope { Scope }
 import ./staff { Person }
 
-const word_breaks = ascii_set_where(c => not (c.is_letter() or c.is_digit() or c == ','))
+const marks = ascii_set_where(c => not (c.is_letter() or c.is_digit() or c == ','))
 
-// Marks that come between two names, and the word that each stands for.
+// Signs that come between two names, and what each stands for.
 const joiners: List<(Str, Str)> = [
   ("&", "and"),
   ("+", "and"),
   ("/", "or"),
   (";", ","),
-  ("] [", ","),
-  ("][", ","),
+  ("] [", "] , ["),
+  ("][", "] , ["),
+  ("] the [", "] , the ["),
 ]
 
 const outer_marks = ascii_set(" \t&+/;")
 
-// Splits a line into lower-case words. A comma counts as a word, and so does each of `joiners`.
-pub fn words_of(line: Str) -> List<Text> {
-  var plain = line.trim_chars(outer_marks).lower_ascii().replace("’", "'").replace(",", " , ")
-  for (mark, word) in joiners { plain = plain.replace(mark, " {word} ") }
+// Splits a line into lower-case words and single marks, such as brackets. A comma counts as a word,
+// and so does what each of `joiners` stands for.
+pub fn tokens_of(line: Str) -> List<Text> {
+  var plain = line.trim_chars(outer_marks).lower_ascii().replace("’", "'").words().list().join(" ")
+  for (sign, meaning) in joiners { plain = plain.replace(sign, " {meaning} ") }
 
-  plain.split_in(word_breaks).filter(word => not word.is_empty()).map(word => "{word}")
+  var spaced = ""
+  for c in plain.chars {
+    if c == ',' or is_mark("{c}") { spaced.add(" {c} ") } else { spaced.push_char(c) }
+  }
+
+  spaced.words().map(token => "{token}")
 }
+
+pub fn is_mark(token: Str) -> Bool { token.size == 1 and marks.has(token[0]) }
+
+pub fn words_in(tokens: [Text]) -> List<Text> { tokens.filter(token => not is_mark(token)) }
+
+pub fn words_of(line: Str) -> List<Text> { words_in(tokens_of(line)) }
 
 // Finds the first member of staff who's mentioned, by name or by job.
 pub fn person_in(words: [Text]) -> Person? {

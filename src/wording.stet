@@ -99,6 +99,13 @@ pub fn details_in(words: [Text], scope: Scope) -> List<Detail> {
   found
 }
 
+// The details whose names are anywhere between brackets, with any ending.
+pub fn bracketed_in(tokens: [Text]) -> List<Detail> {
+  tokens.split_where(token => token == "[")[1..].flat_map(rest => {
+    rest[..rest.find("]") else rest.size].filter_map(token => names.get(root(token)))
+  })
+}
+
 // An act that's out of scope has no doer, but "Benno covering the dessert" still describes it.
 fn without_stray_doer(phrase: [Text], scope: Scope) -> List<Text> {
   rest = phrase.filter(word => Person.from_name(word) is none)
