@@ -1036,3 +1036,44 @@ test "a name in brackets isn't taken for part of another's description" {
   report = game.say("blame band and amplifier")
   expect game.say("withdraw [band]{gap}[amplifier]") == refusal and game.say("report") == report
 }
+
+test "a sentence is read back, so it can't run the wrong way or on another detail" {
+  (number, question) = each(
+    (7, "Benno had kept the jug by the lamp"),
+    (7, "Marta had been fired"),
+    (7, "the lobby had been empty"),
+    (2, "no extractor"),
+    (11, "measure and the splash as it was"),
+  )
+  var game = Game(Evening(u64(number)))
+  notes = game.say("notes")
+  reply = game.say("what if {question}")
+  expect game.trials == []
+  expect reply.starts_with("Do you mean: what if") and game.say("notes") == notes
+}
+
+test "a yes then tells the story, and against the clock it's the yes that pays" {
+  line = each(
+    "what if Benno had kept the jug by the lamp",
+    "what if no lamp",
+    "what if heat lamp",
+    "what if the jug hadn't been under the lamp?",
+  )
+  (game_start, time) =
+    each((Game(Evening(7)), ""), (timed(["ask Marta"]), " Time: 10:15 pm (465 minutes left)."))
+  var game = copy game_start, by_name = copy game_start
+  expect game.say(line)
+    == `Do you mean: what if Benno kept the dessert's jug away from the lamp [lamp]? Type "yes" to hear it.`
+  tale = game.say("yes")
+  expect tale == by_name.say("what if lamp") and tale.ends_with("=> Changing [lamp]: dry.{time}")
+}
+
+test "a list of names runs at once" {
+  (question, named) = each(
+    ("the lamp", "[lamp]"),
+    ("bass, table", "[bass] and [table]"),
+    ("[bass] [table]", "[bass] and [table]"),
+    ("bass & table but not wave", "[bass] and [table] but not [wave]"),
+  )
+  expect fresh_reply("what if {question}").ends_with("=> Changing {named}: dry.")
+}
