@@ -413,18 +413,29 @@ table Joint     | text: Str    | begins_keeps: Bool {
   comma_but_not | ", but not " | true
 }
 
+// A name, as it may stand in a list.
+data Name { detail: Detail, has_brackets: Bool, has_the: Bool }
+
+fn Name.text(self) -> Text {
+  name = if @has_brackets { prose.tag(@detail) } else { "{@detail.name}" }
+  if @has_the { "the {name}" } else { name }
+}
+
 fn in_order(named: Set<Detail>) -> List<Detail> { Detail.all.filter(detail => named.has(detail)) }
 
-test "a what-if changes all before its only but not, and keeps all after it" (
-  first: Detail,
-  rest: List<(Joint, Detail)>,
+test "a list runs at once, changing all before its only but not, and keeping all after it" (
+  first: Name,
+  rest: List<(Joint?, Name)>,
 ) {
   scope = Scope(Evening(7), Set.of(Detail.all))
-  var line = "what if {first.name}", changes = Set.of([first]), keeps = Set<Detail>(), turns = 0
-  for (joint, detail) in rest {
-    line.add("{joint.text}{detail.name}")
-    if joint.begins_keeps { turns += 1 }
-    if turns == 0 { changes.add(detail) } else { keeps.add(detail) }
+  var line = "what if {first.text()}", last = first, turns = 0
+  var changes = Set.of([first.detail]), keeps = Set<Detail>()
+  for (joint, name) in rest {
+    gap = if last.has_brackets and name.has_brackets { " " } else { " and " }
+    line.add("{joint?.text else gap}{name.text()}")
+    last = name
+    if joint?.begins_keeps == true { turns += 1 }
+    if turns == 0 { changes.add(name.detail) } else { keeps.add(name.detail) }
 
     if turns > 1 or changes.has_any(keeps) {
       expect parse(line, scope) fails Confusion(_)
@@ -503,4 +514,39 @@ test "a run of spaces and tabs reads as one space" (pieces: List<(Size, Blank, L
   }
 
   expect naming.words_of(spaced) == naming.words_of(plain)
+}
+
+fn runs_at_once(question: Str, scope: Scope) -> Bool {
+  order = parse("what if {question}", scope) catch _ { return false }
+  order is some(:what_if(_))
+}
+
+test "no word of a detail's own, beside its name, lets a what-if run at once" {
+  (evening, frame) = (Evening(7), each("X", "soaking and X", "soaking but not X"))
+  scope = Scope(evening, Set.of(Detail.all))
+  for detail in Detail.all {
+    clauses = [true, false].map(happens => prose.clause(evening, detail, happens))
+    var wordings = copy clauses[..]
+    for word in Set.of(naming.words_of("no {clauses.join(" ")}")) {
+      if word is "the" | "," { continue }
+      wordings.append(["{word} {detail.name}", "{prose.tag(detail)} {word}"])
+    }
+
+    for wording in wordings {
+      question = frame.replace("X", wording)
+      expect (question, runs_at_once(question, scope)) == (question, false)
+    }
+  }
+}
+
+test "nor does any other word or mark, wherever it comes before a name" (
+  names: List<(Name, Joint)>,
+  last: Name,
+  place: Size,
+  pick: Size,
+) {
+  strays: List<Str> = ["no", "a", "with", "had", "Benno", "either", "to", "-", "!", "~", "=", "'"]
+  var pieces = names.map(((name, joint)) => "{name.text()}{joint.text}") + [last.text()]
+  pieces.insert(place % pieces.size, "{strays[pick % strays.size]} ")
+  expect not runs_at_once(pieces.join(""), Scope(Evening(7), Set.of(Detail.all)))
 }
