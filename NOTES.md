@@ -1,15 +1,11 @@
 # Notes
 
 ## Open questions
-- **What should `leads` cost against the clock?** It takes 10 minutes, as a hint does, even if it's a
-  repeat or lists nothing. Its ticket says that it only looks, like `notes`, and doesn't mention the
-  clock. But the list tells me where there's more to hear and who saw it, so a free one would break
-  rule 8. It could instead have another price, or be free and list only the "You might ask …" that
-  I've already heard.
+None.
 
 ## Rules that must always hold
-1. A what-if changes only the details that I named or said yes to, only in the way that I asked, and
-   what depends on them.
+1. I only hear a story that I asked for by a list of names, or said yes to. It changes and keeps just
+   those details, and changes nothing else but what depends on them.
 2. Nothing that I ask or type alters the real evening.
 3. Staff may leave things out, but all that they tell me really happened.
 4. Nobody is found responsible for an act that had no path to the soaking.
@@ -44,9 +40,12 @@
 - "You've heard nothing about …" comes before any other fault in a what-if, and gives the earliest
   unheard detail that's named or that a phrase describes best.
 - Against the clock, a doer's name only helps to settle an act that's in the notes, in any command.
+- A list of names may follow `suppose`, `if` or `what would have happened if`, and end with any marks,
+  such as "?". It's read back if a name has another ending, if any other mark comes before a name, or
+  if "and" or "or" joins nothing.
 - Words settle a detail if they're just its name, or if no other detail has them all. Without its
   name, that takes two words besides other details' names and "on", "off", "up" or "down". A doer's
-  name counts as one, so in evening 7 `what if Marta had tidied the crates` runs [stack].
+  name counts as one, so in evening 7 `what if Marta had tidied the crates` settles [stack].
 - They settle the way if those that tell its descriptions apart all agree, with one denial at most.
   A word that could go either way, such as "left", doesn't count. An "instead" with no "of" leaves the
   way unsettled, and so does a denial that another verb follows, as in `the window that wasn't open
@@ -54,18 +53,19 @@
 - A question about cancelling the alarm is unsettled, since [alarm] is only whether it trips.
 - `what if no lamp` asks for the detail not to happen, whichever it is. In a sentence, the name alone
   stands for its happening, unless it's named for what went missing, as [brandy] is.
-- Names with nothing between them, as in `what if heat lamp`, describe one detail, and must settle it.
-  So `what if kirsch splash` changes only [splash].
+- Names with nothing between them, as in `what if heat lamp`, describe one detail. So
+  `what if kirsch splash` is read back with only [splash].
 - "&" and "+" are read as "and", "/" as "or", and ";" as a comma. Any run of spaces or tabs is one space.
 - Every name between brackets has to count, with any ending, and on its own side of "but not". So
   `what if [heat lamp]` is refused. That refusal comes before "In fact, …".
 - Between "what" and "if", anything more than "would have happened" or the like leaves a question
-  unsettled.
+  unsettled, and even a list of names is then read back.
 - Bare names may come before described details, and go the other way. A phrase that might share
   another's verb or denial is unsettled, as in `no lamp or window` and `lamp, not cloche`. Beside a
   denied verb, such as "hadn't been", a phrase needs its own "had" or "was", or its own denial. A bare
   name there is settled only if it asks for its detail not to happen.
-- If any detail of a settled question was already so, the reply gives the earliest, and no story.
+- If any detail of a settled question was already so, the reply gives the earliest, and no
+  read-back.
 - A `blame` or `withdraw` that describes an act as not done, or gives it the wrong doer, gets a
   question back.
 - A line of only punctuation isn't blank, so it drops a read-back. So do `time`, `leads`, and a

@@ -1,6 +1,7 @@
 // Reads a line that the player typed.
 import ./causes { Cause }
 import ./details { Detail }
+import ./name_list
 import ./naming
 import ./scope { Scope }
 import ./staff { Person }
@@ -11,7 +12,7 @@ pub type Command =
   | interview(Person)
   | ask(Person, Detail)
   | what_if(WhatIf)
-  | guess(WhatIf)  // What the player may have meant by a what-if that their words don't settle.
+  | guess(WhatIf)  // What the player may have meant by a what-if that isn't a list of names.
   | yes
   | no
   | blame(List<Cause>)
@@ -47,6 +48,11 @@ pub table Confusion   | advice: Str {
 pub fn parse(line: Str, scope: Scope) -> Command? {
   // A pair comes out the same whichever act is typed first.
   claim if succeeds and result is some(:blame(findings)) { findings.all(causes.is_in_order) }
+
+  // A what-if only runs at once if it's a list of names, and then it's that very list.
+  claim if succeeds and result is some(:what_if(asked)) {
+    any name_list.read returned some(listed) { listed == asked }
+  }
 
   // No question, guess or "In fact, …" is about a detail that's out of scope.
   claim if succeeds and result is some(:ask(_, subject)) { scope.has(subject) }
@@ -128,16 +134,46 @@ fn refuse_left_out(bracketed: [Detail], counted: [Detail]) {
   if not bracketed.all(detail => counted.has(detail)) { fail Confusion.bracket_left_out }
 }
 
-// Reads "rum and measure", or "rum but not splash". `opening` came between "what" and "if".
+// Reads "rum but not splash", or "the door had been shut". `opening` came between "what" and "if".
 fn parse_what_if(opening: [Text], tokens: [Text], scope: Scope) -> Command {
   claim if succeeds { result is :what_if(_) | :guess(_) }
-  claim if succeeds {
-    any decide_what_if returned decision { decision == result }
+  claim if succeeds and result is :what_if(asked) {
+    any name_list.read returned some(listed) { listed == asked }
+  }
+
+  claim if succeeds and result is :guess(asked) {
+    any guess_from returned guess { guess == asked }
   }
 
   claim if succeeds and result is :what_if(asked) | :guess(asked) { is_within(asked, scope) }
   claim if fails AlreadySo(already) { scope.has(already.detail) }
 
+  if wording.only_asks_what_happens(naming.words_in(opening))
+      and name_list.read(tokens) is some(question) {
+    refuse_if_unfit(question, scope)
+    return :what_if(question)
+  }
+
+  :guess(guess_from(wishes_in(opening, tokens, scope), scope))
+}
+
+fn refuse_if_unfit(question: WhatIf, scope: Scope) {
+  claim succeeds
+    == (question.flipped.all(detail => scope.has(detail))
+      and question.kept.all(detail => scope.has(detail) and not question.flipped.has(detail)))
+
+  scope.admit(question.flipped + question.kept)
+  if question.kept.any(detail => question.flipped.has(detail)) { fail Confusion.flipped_and_kept }
+}
+
+// What a what-if in the player's own words seems to ask.
+data Wishes { changes: List<Wish>, keeps: List<Wish> }
+
+fn Wishes.are_settled(self) -> Bool {
+  @changes.all(wish => wish.happens is not none) and @keeps.all(wish => wish.happens is not none)
+}
+
+fn wishes_in(opening: [Text], tokens: [Text], scope: Scope) -> Wishes {
   (lead_in, words) = (naming.words_in(opening), naming.words_in(tokens))
   but_at = tokens.find("but") else tokens.size
   to_change = wording.bracketed_in(opening + tokens[..but_at])
@@ -158,26 +194,32 @@ fn parse_what_if(opening: [Text], tokens: [Text], scope: Scope) -> Command {
   keeps = parts[1..].flat_map(part => wording.keeps_in(part[1..], scope))
   refuse_left_out(to_change, details_of(changes))
   refuse_left_out(to_keep, details_of(keeps))
-  decide_what_if(changes, keeps, scope)
+  Wishes { changes, keeps }
 }
 
 fn count_but_nots(words: [Text]) -> Int {
   words.split_where(word => word == "but")[1..].count(part => part is ["not", ..])
 }
 
-fn decide_what_if(changes: [Wish], keeps: [Wish], scope: Scope) -> Command {
-  // It runs at once exactly when every wish is in scope and settled, and each change really is one.
-  claim (succeeds and result is :what_if(_))
-    == (changes.all(wish => wish.happens == some(not scope.happened(wish.detail)))
-      and keeps.all(wish => wish.happens is not none and not is_about(changes, wish.detail))
-      and changes.all(wish => scope.has(wish.detail))
-      and keeps.all(wish => scope.has(wish.detail)))
+// The question to read back.
+fn guess_from(wishes: Wishes, scope: Scope) -> WhatIf {
+  spec changes = wishes.changes
+  spec keeps = wishes.keeps
+
+  // There's one exactly when every wish is in scope, none clash, and they don't plainly ask for
+  // what was already so.
+  claim succeeds
+    == (changes.all(wish => scope.has(wish.detail))
+      and keeps.all(wish => scope.has(wish.detail) and not is_about(changes, wish.detail))
+      and (changes.any(wish => wish.happens is none)
+        or keeps.any(wish => wish.happens is none)
+        or changes.all(wish => wish.happens == some(not scope.happened(wish.detail)))))
 
   // It changes and keeps just the details that were asked about.
-  claim if succeeds and result is :what_if(asked) | :guess(asked) {
+  claim if succeeds {
     every detail: Detail {
-      asked.flipped.has(detail) == is_about(changes, detail)
-        and asked.kept.has(detail) == is_about(keeps, detail)
+      result.flipped.has(detail) == is_about(changes, detail)
+        and result.kept.has(detail) == is_about(keeps, detail)
     }
   }
 
@@ -188,21 +230,20 @@ fn decide_what_if(changes: [Wish], keeps: [Wish], scope: Scope) -> Command {
     )
   }
 
-  claim if succeeds and result is :what_if(asked) | :guess(asked) { is_within(asked, scope) }
+  claim if succeeds { is_within(result, scope) }
   claim if fails AlreadySo(already) { scope.has(already.detail) }
 
-  question = WhatIf { flipped: details_of(changes), kept: details_of(keeps) }
-  scope.admit(question.flipped + question.kept)
-  if question.kept.any(detail => question.flipped.has(detail)) { fail Confusion.flipped_and_kept }
-  if changes.any(wish => wish.happens is none) or keeps.any(wish => wish.happens is none) {
-    return :guess(question)
-  }
+  question = WhatIf { flipped: details_of(wishes.changes), kept: details_of(wishes.keeps) }
+  refuse_if_unfit(question, scope)
+  if not wishes.are_settled() { return question }
 
   for detail in question.flipped {
-    if changes.has(Wish { detail, happens: scope.happened(detail) }) { fail AlreadySo { detail } }
+    if wishes.changes.has(Wish { detail, happens: scope.happened(detail) }) {
+      fail AlreadySo { detail }
+    }
   }
 
-  :what_if(question)
+  question
 }
 
 spec fn is_about(wishes: [Wish], detail: Detail) -> Bool {

@@ -17,14 +17,23 @@ test "questions" {
 }
 
 test "what-ifs" {
+  expect read(each("what if door", "What if the door?", "suppose [door]", "if the [door]."))
+    == :what_if(WhatIf { flipped: [:door] })
+}
+
+test "what-ifs that aren't quite lists" {
   expect read(
     each(
-      "what if door",
       "What if the door had been shut?",
-      "suppose [door]",
       "what would have happened if no door",
+      "what if doors",
+      "what if door and",
+      "what if or door",
     )
-  ) == :what_if(WhatIf { flipped: [:door] })
+  ) == :guess(WhatIf { flipped: [:door] })
+}
+
+test "what-ifs with a but" {
   expect read("what if measure and rum, but not splash, wave")
     == :what_if(WhatIf { flipped: [:rum, :measure], kept: [:splash, :wave] })
   expect read("what if rum but not rum") fails Confusion.flipped_and_kept
@@ -72,20 +81,33 @@ test "a detail is kept after but not, and after no other but" {
   }
 }
 
-// What the question changes with no more ado, if anything.
-fn changed_at_once(question: Str, evening: Evening) -> List<Detail> {
-  order = parse("what if {question}", Scope(evening, Set.of(Detail.all))) catch _ { return [] }
-  if order is some(:what_if(asked)) { asked.flipped } else { [] }
+// The what-if that the words settle, if they do. Only those can get "In fact, …".
+fn settled(question: Str, evening: Evening, known: [Detail] = Detail.all) -> WhatIf? {
+  scope = Scope(evening, Set.of(known))
+  match parse("what if {question}", scope) {
+    some(:what_if(asked)) => asked
+    some(:guess(asked)) => if wishes_in([], naming.tokens_of(question), scope).are_settled() {
+      asked
+    } else {
+      none
+    }
+    else => none
+  }
 }
 
-test "a word that isn't the detail's own keeps a what-if from running" {
+fn settled_changes(question: Str, evening: Evening) -> List<Detail> {
+  asked = settled(question, evening) catch _ { return [] }
+  asked?.flipped else []
+}
+
+test "a word that isn't the detail's own leaves a what-if unsettled" {
   evening = Evening(7)
   stray = each("watered", "almost", "on", "off", "up", "down", "out", "onions", "Odile", "Felix")
   for detail in Detail.all {
     (yes, no) = (prose.clause(evening, detail, true), prose.clause(evening, detail, false))
     if naming.words_of("{yes} {no}").has(stray.lower_ascii()) { continue }
     for wording in ["the {detail.name} had been", yes, no] {
-      expect (wording, changed_at_once("{wording} {stray}", evening)) == (wording, [])
+      expect (wording, settled_changes("{wording} {stray}", evening)) == (wording, [])
     }
   }
 }
@@ -106,7 +128,7 @@ test "a word from one detail's descriptions never changes another that they ment
         if word.size <= 3 or is_shared or grammar.words().has(word) { continue }
         question =
           "the {other.name} {if evening.happened(other) { "hadn't" } else { "had" }} been {word}"
-        expect (question, changed_at_once(question, evening).has(other)) == (question, false)
+        expect (question, settled_changes(question, evening).has(other)) == (question, false)
       }
     }
   }
@@ -118,14 +140,14 @@ fn expect_granted(question: Str, wishes: [(Detail, Bool)], evening: Evening) {
       is some((real, _)) {
     expect parse("what if {question}", Scope(evening, Set())) fails AlreadySo { detail: real }
   } else {
-    expect (question, changed_at_once(question, evening)) == (question, wishes.map(wish => wish.0))
+    expect (question, settled_changes(question, evening)) == (question, wishes.map(wish => wish.0))
   }
 }
 
 test "each detail goes just the way that it's described" {
   evening = Evening(u64(each(0, 2, 7)))
   for detail in Detail.all {
-    expect changed_at_once(detail.name, evening) == [detail]
+    expect settled_changes(detail.name, evening) == [detail]
     expect_granted("no {detail.name}", [(detail, false)], evening)
     expect_granted(detail.entry.yes, [(detail, true)], evening)
     expect_granted(detail.entry.no, [(detail, false)], evening)
@@ -149,7 +171,7 @@ test "a description that's denied never comes true" {
   for detail in Detail.all {
     change = prose.clause(evening, detail, not evening.happened(detail))
     for denial in ["not", "never", "it wasn't so that", "it hadnt been that"] {
-      expect (change, changed_at_once("{denial} {change}", evening)) == (change, [])
+      expect (change, settled_changes("{denial} {change}", evening)) == (change, [])
     }
   }
 }
@@ -191,6 +213,7 @@ fn expect_guesses(questions: [Str]) {
   for question in questions {
     expect (question, parse("what if {question}", Scope(evening, Set.of(Detail.all))))
       is (_, some(:guess(_)))
+    expect (question, settled(question, evening)) is (_, none)
   }
 }
 
@@ -241,8 +264,8 @@ test "each of several details is read by itself" {
     [(:cat, false), (:theft, false)],
     evening,
   )
-  expect parse("what if no bass, but not the trolley waved into the middle", Scope(evening, Set()))
-    == :what_if(WhatIf { flipped: [:bass], kept: [:wave] })
+  expect settled("no bass, but not the trolley waved into the middle", evening, [])
+    == WhatIf { flipped: [:bass], kept: [:wave] }
 }
 
 test "one detail in doubt leaves the whole question unsettled" {
@@ -259,9 +282,9 @@ test "one detail in doubt leaves the whole question unsettled" {
   ])
 }
 
-// The way that the game takes the detail to be asked for, if it asks nothing back.
+// The way that the game takes the detail to be asked for, if the words settle it.
 fn way_taken(question: Str, detail: Detail, evening: Evening) -> Bool? {
-  order = parse("what if {question}", Scope(evening, Set.of(Detail.all))) catch e {
+  reading = settled(question, evening) catch e {
     return if e is AlreadySo(already) and already.detail == detail {
       evening.happened(detail)
     } else {
@@ -269,7 +292,7 @@ fn way_taken(question: Str, detail: Detail, evening: Evening) -> Bool? {
     }
   }
 
-  if order is some(:what_if(asked)) and asked.flipped.has(detail) {
+  if reading is some(asked) and asked.flipped.has(detail) {
     not evening.happened(detail)
   } else {
     none
@@ -384,6 +407,25 @@ test "words and marks around a line that name nothing make no difference" {
   expect read(each("what happens if lamp", "What'd have changed, then, if lamp", "what if lamp;"))
     == read("what if lamp")
   expect read(each("/help", "help;")) == :help
+}
+
+test "anything more before the if leaves a question unsettled" {
+  expect read("what would have happened if the door had been open") fails AlreadySo {
+    detail: :door,
+  }
+
+  expect read("what would have happened with no lamp if the door had been open") is some(:guess(_))
+}
+
+test "each of the game's own sentences is read back, with or without its name in brackets" {
+  evening = Evening(u64(each(0, 7)))
+  scope = Scope(evening, Set.of(Detail.all))
+  for detail in Detail.all {
+    line = "what if {prose.clause(evening, detail, not evening.happened(detail))}"
+    for said in [line, "{line} {prose.tag(detail)}"] {
+      expect (said, parse(said, scope)) == (said, some(Command.guess(WhatIf { flipped: [detail] })))
+    }
+  }
 }
 
 test "whoever is mentioned first is the one who's asked" {

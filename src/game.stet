@@ -102,10 +102,10 @@ const help_text = """
   leads                       list the questions that are still worth asking
   notes, hint, staff, help, give up, quit
 
-  Name a detail by its word in [brackets], or describe it. A what-if in your own
-  words runs at once only if they settle which detail and which way, using just
-  its name, its doer's name and the words that the game prints for it. Otherwise
-  you get a question back. Only "but not" keeps a detail, and a blame or a
+  Name a detail by its word in [brackets], or describe it. A what-if runs at
+  once only if it's a list of names, joined by "and", "or" or commas, with one
+  "but not" before any that you keep. One in other words is read back first, and
+  "yes" tells its story. Every name in brackets has to count. A blame or a
   withdraw has to settle each act, and can't deny or except one.
 
   Staff never lie, but they leave things out, and not all that they saw
@@ -128,7 +128,7 @@ pub fn Game.respond(edit self, line: Str) -> List<Text> {
   // Nothing that the player types alters the real evening.
   claim identical(@evening, old @evening)
 
-  // A story is only told for a settled question, or for a yes to the guess that was waiting.
+  // A story is only told for a list of names, or for a yes to the guess that was waiting.
   claim before Game.what_if(_, asked) {
     any command.parse returned some(order) {
       order == :what_if(asked) or (order is :yes and old @offered == asked)

@@ -24,7 +24,8 @@ test "any line gets a reply that fits the screen" (lines: List<Text>) {
 test "a what-if leaves the real evening in the notebook, and in what the staff say" {
   var game = Game(Evening(1))
   before = game.say("ask Ravi")
-  expect game.say("what if the dessert had been served unlit").ends_with("[dessert]: dry.")
+  _ = game.say("what if the dessert had been served unlit")
+  expect game.say("yes").ends_with("[dessert]: dry.")
   expect game.say("ask Ravi") == before
 
   notes = game.say("notes")
@@ -144,8 +145,9 @@ test "wishing away what never happened doesn't make it happen" {
   var game = Game(Evening(7))
   wish = each("the window had been closed", "nobody had opened the window", "no window")
   expect game.say("what if {wish}").starts_with("In fact, Felix left the big sash window closed")
-  expect game.say("what if {each("window", "the window had been open")}")
-    .contains("This time, Felix threw open the big sash window")
+  expect game.say("what if window").contains("This time, Felix threw open the big sash window")
+  _ = game.say("what if the window had been open")
+  expect game.say("yes").contains("This time, Felix threw open the big sash window")
 }
 
 test "an act that I excuse is neither blamed nor withdrawn" {
@@ -271,7 +273,7 @@ test "asking for what was already so gets the facts, either way round" {
   expect fresh_reply("what if no window").starts_with("In fact, Felix left")
 }
 
-test "a plain question runs at once, just as its name would" {
+test "a yes to a plain question tells just what its name would" {
   (number, question, name) = each(
     (7, "it had rained?", "rain"),
     (2, "there had been a draught?", "draught"),
@@ -280,7 +282,9 @@ test "a plain question runs at once, just as its name would" {
     (7, "no lamp", "lamp"),
     (7, "the door had been shut?", "door"),
   )
-  tale = fresh_reply("what if {question}", u64(number))
+  var game = Game(Evening(u64(number)))
+  expect game.say("what if {question}").ends_with("[{name}]? Type \"yes\" to hear it.")
+  tale = game.say("yes")
   expect tale == fresh_reply("what if {name}", u64(number))
   expect tale.ends_with(
     "=> Changing [{name}]: {if name == "lamp" { "dry" } else { "still soaked" }}."
@@ -931,6 +935,10 @@ test "leads leaves my notes and report alone, and drops a read-back" {
   expect game.say("what if the lamp had been broken").ends_with(`Type "yes" to hear it.`)
   expect game.respond("leads") == listed
   expect game.say("yes") == "There's no question waiting for a yes or a no."
+}
+
+test "help gives the rule for what-ifs" {
+  expect fresh_reply("help").contains("A what-if runs at once only if it's a list of names")
 }
 
 test "the introduction and help list leads" {

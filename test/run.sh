@@ -9,6 +9,7 @@ expect_text() {
 "$PROGRAM" 7 > out <<'END'
 ask Marta
 What if the jug hadn't been under the lamp?
+yes
 what if bass
 what if bass and table
 what if cards
