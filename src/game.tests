@@ -1085,3 +1085,17 @@ test "a list of names runs at once" {
   )
   expect fresh_reply("what if {question}").ends_with("=> Changing {named}: dry.")
 }
+
+test "calling someone by their job keeps my subject" {
+  line = each(
+    "ask the bartender why the sprinklers opened",
+    "ask the bartender [soaking]",
+    "ask Ravi the bartender [soaking]",
+  )
+  expect fresh_reply(line) == fresh_reply("ask Ravi about soaking")
+  expect fresh_reply(line).contains("[alarm]")
+
+  var game = timed()
+  expect game.say("ask the bartender [lamp]") == "You've heard nothing about [lamp] yet."
+  expect game == timed()
+}
