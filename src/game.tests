@@ -1099,3 +1099,72 @@ test "calling someone by their job keeps my subject" {
   expect game.say("ask the bartender [lamp]") == "You've heard nothing about [lamp] yet."
   expect game == timed()
 }
+
+const ways_to_call: List<Str> = [
+  "JOB",
+  "the JOB",
+  "our JOB",
+  "NAME the JOB",
+  "NAME, the JOB",
+  "NAME (JOB)",
+  "the JOB NAME",
+  "the JOB, NAME",
+]
+
+// Each has somebody who's asked, who's asked about, or who did something.
+const calling_frames: List<Str> = [
+  "ask WHO X",
+  "ask WHO about X",
+  "ask WHO why X",
+  "ask WHO what she saw of the lamp, about X",
+  "WHO, X?",
+  "talk to WHO X",
+  "talk to WHO about X",
+  "ask Marta about WHO X",
+  "what if WHO X",
+  "what if WHO hadn't X",
+  "blame WHO X",
+  "blame lamp, WHO's X",
+  "withdraw WHO's X",
+]
+
+data Call { frame: Size, person: Person, way: Size, detail: Detail, wording: Size }
+
+test "a name, a job or both get the same reply, at the same price" (
+  is_timed: Bool,
+  heard: List<Detail>,
+  calls: List<Call>,
+) {
+  set_time_limit(120s)
+  var game = if is_timed { timed() } else { Game(Evening(7)) }
+  game.known.extend(heard)
+  var by_name = copy game
+  for call in calls {
+    (person, detail) = (call.person, call.detail)
+    words = naming.words_of(detail.entry.yes)
+    subjects: List<Text> = [
+      "",
+      prose.tag(detail),
+      detail.entry.yes,
+      words[call.wording / 4 % words.size],
+    ]
+    frame =
+      calling_frames[call.frame % calling_frames.size].replace("X", subjects[call.wording % 4])
+    who = ways_to_call[call.way % ways_to_call.size]
+      .replace("NAME", person.title)
+      .replace("JOB", person.job)
+    line = frame.replace("WHO", who)
+    expect (line, game.say(line)) == (line, by_name.say(frame.replace("WHO", person.title)))
+    expect game == by_name
+  }
+}
+
+test "a subject counts however I begin my question" {
+  person = each(Person.all)
+  for who in [person.title, "the {person.job}"] {
+    for start in ["", "ask", "question", "interview", "talk to"] {
+      expect fresh_reply("{start} {who} [soaking]")
+        == fresh_reply("ask {person.title} about soaking")
+    }
+  }
+}
