@@ -21,6 +21,7 @@ None.
 10. `leads` changes neither my notes nor my report, and names no detail that isn't in my notes.
 11. No name that I put in brackets is silently left out of a story, a read-back or a change to my
     report.
+12. Whether I call someone by name, by job or by both makes no difference.
 
 ## Other rules
 - A real cause is an act, or a pair of acts, whose undoing keeps the banquet dry while all that
@@ -71,8 +72,12 @@ None.
 - A line of only punctuation isn't blank, so it drops a read-back. So do `time`, `leads`, and a
   `yes` that there isn't time for.
 - Words that fit a detail only loosely, or fit several, get a question back and change nothing.
-- `ask` goes to the first person that it mentions, by name or by job. It takes the best keyword match
-  for its subject, and reads nothing back. With or without the clock, it prefers a detail in my notes
+- A job stands for its person's name anywhere in a line, as in `ask Marta about the bartender` and
+  `blame the pastry chef's lamp`. A line may begin with either, with no `ask`. "Chef" or "waiter" alone
+  is nobody.
+- `ask` goes to the first person that it mentions. It takes the best keyword match in the words after
+  them for its subject. If other words come before the person, as in `talk to Marta`, and there's an
+  "about", only the words after that count. With or without the clock, it prefers a detail in my notes
   to an unheard one that fits as well, so `ask Marta about the dessert's jug` asks about [dessert]
   until I've heard more.
 - Staff never bring up their own acts, though they fidget, and they own up when the act is named.

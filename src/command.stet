@@ -94,22 +94,18 @@ pub spec fn is_within(question: WhatIf, scope: Scope) -> Bool {
 
 // Reads "Marta", "Marta about the door" or just "Marta door".
 fn parse_question(words: [Text], scope: Scope) -> Command {
-  if words.first() is some(first) and Person.from_name(first) is some(person) and words.size > 1 {
-    subject = subject_in(words[1..], scope) catch naming.Unclear(unclear) {
-      if unclear.candidates.is_empty() and not words.has("about") { return :interview(person) }
-      fail unclear
-    }
+  about = words.find("about") else words.size
+  (person, start) = naming.person_in(words[..about]) else fail Confusion.no_person
+  has_about = about < words.size
 
-    return :ask(person, subject)
+  // In "what Marta saw, about the door", the words around her name are no part of the subject.
+  said = if has_about and start > 1 { words[about..] } else { words[start..] }
+  subject = subject_in(said, scope) catch naming.Unclear(unclear) {
+    if unclear.candidates.is_empty() and not has_about { return :interview(person) }
+    fail unclear
   }
 
-  about = words.find("about")
-  person = naming.person_in(words[..about else words.size]) else fail Confusion.no_person
-  if about is some(at) {
-    :ask(person, subject_in(words[at + 1..], scope))
-  } else {
-    :interview(person)
-  }
+  :ask(person, subject)
 }
 
 fn subject_in(words: [Text], scope: Scope) -> Detail {

@@ -34,20 +34,65 @@ pub fn tokens_of(line: Str) -> List<Text> {
 
 pub fn is_mark(token: Str) -> Bool { token.size == 1 and marks.has(token[0]) }
 
-pub fn words_in(tokens: [Text]) -> List<Text> { tokens.filter(token => not is_mark(token)) }
+// The words among the tokens. Everyone goes by their name here, so that nothing that reads these
+// can treat "the porter" or "Marta the porter" differently from "Marta".
+pub fn words_in(tokens: [Text]) -> List<Text> {
+  typed = tokens.filter(token => not is_mark(token))
+  if not typed.any(word => job_words.has(word)) { return typed }
+
+  var words = List<Text>(), at = 0
+  while at < typed.size {
+    if calls.first_where(each => typed[at..].first_items(each.words.size) == each.words)
+        is some(call) {
+      words.push(call.person.name)
+      at += call.words.size
+    } else {
+      words.push(typed[at])
+      at += 1
+    }
+  }
+
+  words
+}
 
 pub fn words_of(line: Str) -> List<Text> { words_in(tokens_of(line)) }
 
-// Finds the first member of staff who's mentioned, by name or by job.
-pub fn person_in(words: [Text]) -> Person? {
+// A way to call someone that has their job in it.
+data Call { person: Person, words: List<Text> }
+
+// The longest come first. Beside a name, "chef" or "waiter" is enough.
+const calls: List<Call> = Person.all
+  .flat_map(person => {
+    (name, job, trade) = (person.name, person.job, person.job.cut(' ').1 else person.job)
+    ["", "the", "a", "our", "my"]
+      .flat_map(the => [
+        "{the} {job}",
+        "{the} {job} {name}",
+        "{the} {job} , {name}",
+        "{the} {trade} {name}",
+        "{name} {the} {job}",
+        "{name} , {the} {job}",
+        "{name} {the} {trade}",
+        "{name} , {the} {trade}",
+      ])
+      .map(call => Call { person, words: call.words().map(word => "{word}") })
+  })
+  .sorted_by(call => -call.words.size)
+
+const job_words: Set<Text> =
+  Set.of(Person.all.flat_map(person => person.job.words().map(word => "{word}")))
+
+// Finds the first member of staff who's mentioned, by name or by the words of their job in any
+// order, and how many words that took.
+pub fn person_in(words: [Text]) -> (Person, Size)? {
   var seen = Set<Text>()
-  for word in words {
+  for at, word in words {
     seen.add(word)
     found = Person.all.first_where(person => {
       person.name == word or person.job.words().all(part => seen.has(part))
     })
 
-    if found is some(person) { return person }
+    if found is some(person) { return (person, at + 1) }
   }
 
   none
