@@ -1168,3 +1168,18 @@ test "a subject counts however I begin my question" {
     }
   }
 }
+
+test "a plain question gets the general account, though it has a job or an again" {
+  (number, earlier, line, plain) = each(
+    (7, "ask Ravi", "ask Ines the head waiter", "ask Ines"),
+    (7, "ask Ravi", "ask Ines the waiter", "ask Ines"),
+    (7, "ask Ravi", "ask Felix the junior waiter", "ask Felix"),
+    (7, "ask Ravi", "ask Ines what she saw as a waiter", "ask Ines"),
+    (7, "ask Ravi", "ask Ines the head waiter about flame", "ask Ines about flame"),
+    (0, "what if soup", "ask Marta again", "ask Marta"),
+  )
+  var game = Game(Evening(u64(number)))
+  for before in [earlier, "ask Marta"] { _ = game.say(before) }
+  var asked_plainly = copy game
+  expect game.say(line) == asked_plainly.say(plain)
+}
