@@ -592,3 +592,35 @@ test "nor does any other word or mark, wherever it comes before a name" (
   pieces.insert(place % pieces.size, "{strays[pick % strays.size]} ")
   expect not runs_at_once(pieces.join(""), Scope(Evening(7), Set.of(Detail.all)))
 }
+
+// Words that only say whom I'm asking, or that I've asked before.
+fn asides_for(person: Person) -> List<Text> {
+  var asides: List<Text> = ["", "again", ", again,", "the {person.job} again"]
+  for word in person.job.words().list() + [person.job] {
+    asides.append(["the {word}", "as a {word}", "the {word}, again", "again, the {word}"])
+  }
+
+  asides
+}
+
+test "whatever is in my notes, an aside is no subject, and changes none that I give" {
+  (evening, person) = (Evening(7), each(Person.all))
+  for detail in Detail.all {
+    for scope in [Scope(evening, Set.of([detail])), Scope(evening, Set.of([detail]), true)] {
+      for aside in asides_for(person) {
+        line = "ask {person.title} {aside}"
+        expect (line, parse(line, scope)) == (line, some(Command.interview(person)))
+        expect (line, parse("{line} about {detail.name}", scope))
+          == (line, some(Command.ask(person, detail)))
+      }
+    }
+  }
+}
+
+test "other words still get the best match" {
+  expect read("ask Ravi the waiter") == :ask(:ravi, :flame)
+  expect read("ask Ines about the waiter") == :ask(:ines, :flame)
+  expect read("ask Marta what was made again") == :ask(:marta, :soup)
+  expect read("ask the porter again about the sprinklers") == :ask(:marta, :soaking)
+  expect read("ask Marta about it again") fails naming.Unclear { candidates: [] }
+}
