@@ -99,7 +99,9 @@ fn parse_question(words: [Text], scope: Scope) -> Command {
   has_about = about < words.size
 
   // In "what Marta saw, about the door", the words around her name are no part of the subject.
-  said = if has_about and start > 1 { words[about..] } else { words[start..] }
+  before_about = if has_about and start > 1 { [] } else { words[start..about] }
+  said = naming.unless_only_again(before_about.filter(word => not person.is_called(word)))
+    + naming.unless_only_again(words[about..])
   subject = subject_in(said, scope) catch naming.Unclear(unclear) {
     if unclear.candidates.is_empty() and not has_about { return :interview(person) }
     fail unclear

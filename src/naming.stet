@@ -98,6 +98,11 @@ pub fn person_in(words: [Text]) -> (Person, Size)? {
   none
 }
 
+// By itself, "again" repeats a question, and isn't about the soup that "had to be made again".
+pub fn unless_only_again(words: [Text]) -> List<Text> {
+  if stems_of(words).keys() == ["again"] { [] } else { words }
+}
+
 // The words fit no detail, or fit `candidates` too loosely or too equally to choose.
 pub data Unclear { candidates: List<Detail> }
 
