@@ -24,12 +24,16 @@ pub fn tokens_of(line: Str) -> List<Text> {
   var plain = line.trim_chars(outer_marks).lower_ascii().replace("’", "'").words().list().join(" ")
   for (sign, meaning) in joiners { plain = plain.replace(sign, " {meaning} ") }
 
-  var spaced = ""
-  for c in plain.chars {
-    if c == ',' or is_mark("{c}") { spaced.add(" {c} ") } else { spaced.push_char(c) }
+  var tokens = List<Text>(), start = 0
+  for at, byte in plain.bytes {
+    if byte != ',' and not marks.has(byte) { continue }
+    if start < at { tokens.push(plain[start..at]) }
+    if byte != ' ' { tokens.push(plain[at..at + 1]) }
+    start = at + 1
   }
 
-  spaced.words().map(token => "{token}")
+  if start < plain.size { tokens.push(plain[start..]) }
+  tokens
 }
 
 pub fn is_mark(token: Str) -> Bool { token.size == 1 and marks.has(token[0]) }
