@@ -232,6 +232,10 @@ fn guess_from(wishes: Wishes, scope: Scope) -> WhatIf {
   claim if fails AlreadySo(already) { scope.has(already.detail) }
 
   question = WhatIf { flipped: details_of(wishes.changes), kept: details_of(wishes.keeps) }
+  prove question.flipped.all(detail => scope.has(detail))
+    == changes.all(wish => scope.has(wish.detail))
+  prove question.kept.all(detail => scope.has(detail) and not question.flipped.has(detail))
+    == keeps.all(wish => scope.has(wish.detail) and not is_about(changes, wish.detail))
   refuse_if_unfit(question, scope)
   if not wishes.are_settled() { return question }
 

@@ -28,7 +28,11 @@ pub fn read(tokens: [Text]) -> WhatIf? {
 }
 
 // In the order of time.
-fn named_in(tokens: [Text]) -> List<Detail> { Detail.all.filter(detail => tokens.has(detail.name)) }
+fn named_in(tokens: [Text]) -> List<Detail> {
+  claim every detail: Detail { result.has(detail) == tokens.has(detail.name) }
+
+  Detail.all.filter(detail => tokens.has(detail.name))
+}
 
 // A "?" at the end changes nothing, but a mark before a name might, as in "lamp and -cloche".
 fn without_closing_marks(tokens: [Text]) -> [Text] {
