@@ -32,6 +32,14 @@ awk 'BEGIN { printf "what if"; for (i = 0; i < 20000; i++) printf " the door had
 "$PROGRAM" 7 < wordy > out
 expect_text '=> Changing [door] and [wine] and [lamp]: dry.'
 
+awk 'BEGIN { printf "ask"; for (i = 0; i < 50000; i++) printf " Ravi the bartender"; print " [soaking]"
+  printf "what if"; for (i = 0; i < 50000; i++) printf " [bass]\t[table]"; print ""
+  printf "blame"; for (i = 0; i < 50000; i++) printf " [bass]  [table]"; print "" }' > marked
+"$PROGRAM" 7 < marked > out
+expect_text 'Ravi: "Yes, the sprinklers opened'
+expect_text '=> Changing [bass] and [table]: dry.'
+expect_text 'Your report so far'
+
 awk 'BEGIN { for (i = 0; i < 10000; i++) print "what if lamp\nask ravi about alarm\nhint\nleads" }' > many
 "$PROGRAM" 7 < many > out
 expect_text 'Worth asking:'
