@@ -1,7 +1,9 @@
 # Notes
 
 ## Open questions
-None.
+- **Is a person's own job a subject after "about"?** I took the job words that "follow their name" to
+  end at "about". So `ask Ines about the waiter` still gets the best match, which can be [flame]. It
+  could instead get "Which detail?".
 
 ## Rules that must always hold
 1. I only hear a story that I asked for by a list of names, or said yes to. It changes and keeps just
@@ -80,9 +82,8 @@ None.
   "about", only the words after that count. With or without the clock, it prefers a detail in my notes
   to an unheard one that fits as well, so `ask Marta about the dessert's jug` asks about [dessert]
   until I've heard more.
-- Until any "about", a person's own name and the words of their job are no subject. After it they
-  count, so `ask Ines about the waiter` can mean [flame]. "Again" is no subject on either side of
-  "about" if it has only small words beside it.
+- Until any "about", a person's own name and the words of their job are no subject. "Again" is no
+  subject on either side of "about" if it has only small words beside it.
 - Staff never bring up their own acts, though they fidget, and they own up when the act is named.
   Someone else always saw it.
 - Questions, hints and `leads` cost no points, and without the clock they're unlimited.
