@@ -41,15 +41,16 @@ pub fn is_mark(token: Str) -> Bool { token.size == 1 and marks.has(token[0]) }
 // The words among the tokens. Everyone goes by their name here, so that nothing that reads these
 // can treat "the porter" or "Marta the porter" differently from "Marta".
 pub fn words_in(tokens: [Text]) -> List<Text> {
-  typed = tokens.filter(token => not is_mark(token))
+  var typed = tokens.filter(token => not is_mark(token))
   if not typed.any(word => job_words.has(word)) { return typed }
 
   var words = List<Text>(), at = 0
   while at < typed.size {
     if calls.first_where(each => typed[at..].first_items(each.words.size) == each.words)
         is some(call) {
-      words.push(call.person.name)
-      at += call.words.size
+      // The name is read again, since more of the job may follow it.
+      at += call.words.size - 1
+      typed[at] = call.person.name
     } else {
       words.push(typed[at])
       at += 1
