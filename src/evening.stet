@@ -41,7 +41,7 @@ pub spec fn explain_the_soaking(world: World, found: [Cause]) -> Bool {
   }
 }
 
-// The numbers are those in NOTES.md, so that a slip in a constant above is caught.
+// The numbers are those in README.md, so that a slip in a constant above is caught.
 pub spec fn is_good_mystery(world: World, found: [Cause]) -> Bool {
   3 <= found.size <= 6
     and found.any(cause => cause is :either(..))
