@@ -1,7 +1,8 @@
 import ./evening { Evening }
+import ./helpers { all_acts, alone, easily_lost_pairs, either, full_scope }
 import ./prose
 
-fn read(line: Str) -> Command? { parse(line, Scope(Evening(1), Set.of(Detail.all))) }
+fn read(line: Str) -> Command? { parse(line, full_scope(Evening(1))) }
 
 expect read(" \t") == none
 expect read("NOTES") == :notes
@@ -48,35 +49,33 @@ test "what-ifs with a but" {
 }
 
 test "findings" {
-  (door, fan) = (Detail.door.fact(), Detail.fan.fact())
-  expect read("blame fan and door") == :blame([:alone(door), :alone(fan)])
+  expect read("blame fan and door") == :blame([alone(:door), alone(:fan)])
   expect read(each("blame fan or door", "blame either the door or the fan", "blame pair door, fan"))
-    == :blame([:either(door, fan)])
+    == :blame([either(:door, :fan)])
   expect read(each("blame fan or fan", "blame fan or door or rum")) fails Confusion.not_a_pair
 }
 
 test "any act can be blamed or withdrawn in the words that the game prints for it" {
-  for act in Detail.all.filter(detail => detail.is_act()) {
-    expect read("blame {act.entry.yes}") == :blame([:alone(act.fact())])
+  for act in all_acts() {
+    expect read("blame {act.entry.yes}") == :blame([alone(act)])
     expect read("withdraw {act.entry.yes}") == :withdraw([act])
   }
 }
 
 test "a detail is kept after but not, and after no other but" {
-  (evening, known) = (Evening(1), Set.of(Detail.all))
+  scope = full_scope(Evening(1))
   start = each("what if rain", "what if rain but not wind")
   for detail in Detail.all[2..] {
     line = "{start} but not {detail.name}"
     if start.ends_with("wind") {
-      expect parse(line, Scope(evening, known)) fails Confusion.second_but_not
+      expect parse(line, scope) fails Confusion.second_but_not
     } else {
-      expect parse(line, Scope(evening, known))
-        == :what_if(WhatIf { flipped: [:rain], kept: [detail] })
+      expect parse(line, scope) == :what_if(WhatIf { flipped: [:rain], kept: [detail] })
     }
 
     for wording in ["{detail.name}", "no {detail.name}", detail.entry.yes, detail.entry.no] {
       if wording.starts_with("not ") { continue }
-      expect parse("{start} but {wording}", Scope(evening, known)) fails Confusion(_)
+      expect parse("{start} but {wording}", scope) fails Confusion(_)
     }
   }
 }
@@ -211,8 +210,7 @@ test "everyday questions are settled" {
 fn expect_guesses(questions: [Str]) {
   evening = Evening(7)
   for question in questions {
-    expect (question, parse("what if {question}", Scope(evening, Set.of(Detail.all))))
-      is (_, some(:guess(_)))
+    expect (question, parse("what if {question}", full_scope(evening))) is (_, some(:guess(_)))
     expect (question, settled(question, evening)) is (_, none)
   }
 }
@@ -309,7 +307,7 @@ test "an act that shares a denial with another phrase is never taken to happen" 
     "nobody had propped the door open, or X",
     "X and the open door hadn't been there",
   )
-  for act in Detail.all.filter(detail => detail.is_act() and detail != :door) {
+  for act in all_acts().filter(detail => detail != :door) {
     doer = evening.doer(act) else panic("an act has a doer")
     words = naming.words_of(act.entry.yes)
     var phrases: List<Text> = [act.name, act.entry.yes, prose.clause(evening, act, true)]
@@ -376,7 +374,7 @@ test "a question about cancelling never settles whether the alarm trips" {
 }
 
 test "a what-if that runs at once leaves out no detail that's named" {
-  (evening, known) = (Evening(7), Set.of(Detail.all))
+  scope = full_scope(Evening(7))
   frame = each(
     "what would have happened with no X if Y",
     "what about X, if Y",
@@ -387,18 +385,13 @@ test "a what-if that runs at once leaves out no detail that's named" {
     "what if [X] [Y]",
     "what if [X][Y]",
   )
-  for second in Detail.all {
-    // A name is most easily lost beside a detail whose description has it.
-    words = naming.words_of("rain {second.entry.yes} {second.entry.no}")
-    for first in Detail.all.filter(detail => detail != second and words.has(detail.name)) {
-      line = frame.replace("X", first.name).replace("Y", second.name)
-      order = parse(line, Scope(evening, known))
-      if frame.starts_with("what if") {
-        expect (line, order)
-          == (line, parse("what if {first.name} and {second.name}", Scope(evening, known)))
-      } else {
-        expect (line, order) is (_, some(:guess(_)))
-      }
+  for (first, second) in easily_lost_pairs(Detail.all) {
+    line = frame.replace("X", first.name).replace("Y", second.name)
+    order = parse(line, scope)
+    if frame.starts_with("what if") {
+      expect (line, order) == (line, parse("what if {first.name} and {second.name}", scope))
+    } else {
+      expect (line, order) is (_, some(:guess(_)))
     }
   }
 }
@@ -419,7 +412,7 @@ test "anything more before the if leaves a question unsettled" {
 
 test "each of the game's own sentences is read back, with or without its name in brackets" {
   evening = Evening(u64(each(0, 7)))
-  scope = Scope(evening, Set.of(Detail.all))
+  scope = full_scope(evening)
   for detail in Detail.all {
     line = "what if {prose.clause(evening, detail, not evening.happened(detail))}"
     for said in [line, "{line} {prose.tag(detail)}"] {
@@ -469,7 +462,7 @@ test "a list runs at once, changing all before its only but not, and keeping all
   first: Name,
   rest: List<(Joint?, Name)>,
 ) {
-  scope = Scope(Evening(7), Set.of(Detail.all))
+  scope = full_scope(Evening(7))
   var line = "what if {first.text()}", last = first, turns = 0
   var changes = Set.of([first.detail]), keeps = Set<Detail>()
   for (joint, name) in rest {
@@ -503,7 +496,7 @@ fn left_out(line: Str, named: [Detail], scope: Scope) -> List<Detail> {
 }
 
 test "every name in brackets counts, whatever comes between them" {
-  scope = Scope(Evening(7), Set.of(Detail.all))
+  scope = full_scope(Evening(7))
   frame = each(
     "what if X GAP Y",
     "what if soaking but not X GAP Y",
@@ -512,15 +505,11 @@ test "every name in brackets counts, whatever comes between them" {
     "blame urn or X GAP Y",
     "withdraw X GAP Y",
   )
-  for second in Detail.all {
-    // A name is most easily lost beside a detail whose description has it.
-    words = naming.words_of("rain {second.entry.yes} {second.entry.no}")
-    for first in Detail.all.filter(detail => detail != second and words.has(detail.name)) {
-      for gap in ["", "with", "-", "the", "'s", "zzz", "\u{a0}"] {
-        for (x, y) in [(first, second), (second, first)] {
-          line = frame.replace("X", prose.tag(x)).replace("Y", prose.tag(y)).replace("GAP", gap)
-          expect (line, left_out(line, [x, y], scope)) == (line, [])
-        }
+  for (first, second) in easily_lost_pairs(Detail.all) {
+    for gap in ["", "with", "-", "the", "'s", "zzz", "\u{a0}"] {
+      for (x, y) in [(first, second), (second, first)] {
+        line = frame.replace("X", prose.tag(x)).replace("Y", prose.tag(y)).replace("GAP", gap)
+        expect (line, left_out(line, [x, y], scope)) == (line, [])
       }
     }
   }
@@ -528,7 +517,7 @@ test "every name in brackets counts, whatever comes between them" {
 
 test "so does a name that's put in brackets inside another detail's description" {
   (evening, verb) = (Evening(7), each("what if", "what if soaking but not", "blame", "withdraw"))
-  scope = Scope(evening, Set.of(Detail.all))
+  scope = full_scope(evening)
   for detail in Detail.all {
     for happens in [true, false] {
       clause = prose.clause(evening, detail, happens)
@@ -565,7 +554,7 @@ fn runs_at_once(question: Str, scope: Scope) -> Bool {
 
 test "no word of a detail's own, beside its name, lets a what-if run at once" {
   (evening, frame) = (Evening(7), each("X", "soaking and X", "soaking but not X"))
-  scope = Scope(evening, Set.of(Detail.all))
+  scope = full_scope(evening)
   for detail in Detail.all {
     clauses = [true, false].map(happens => prose.clause(evening, detail, happens))
     var wordings = copy clauses[..]
@@ -590,7 +579,7 @@ test "nor does any other word or mark, wherever it comes before a name" (
   strays: List<Str> = ["no", "a", "with", "had", "Benno", "either", "to", "-", "!", "~", "=", "'"]
   var pieces = names.map(((name, joint)) => "{name.text()}{joint.text}") + [last.text()]
   pieces.insert(place % pieces.size, "{strays[pick % strays.size]} ")
-  expect not runs_at_once(pieces.join(""), Scope(Evening(7), Set.of(Detail.all)))
+  expect not runs_at_once(pieces.join(""), full_scope(Evening(7)))
 }
 
 // Words that only say whom I'm asking, or that I've asked before.

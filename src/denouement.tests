@@ -1,15 +1,15 @@
-import ./helpers { alone, either, report_of }
+import ./helpers { alone, either, real_acts, rejoined, report_of }
 import ./story { WhatIf }
 import ./verdict
 
 fn told(evening: Evening, report: [Cause]) -> Text {
-  tell(evening, verdict.weigh(evening, report_of(report))).join(" ").words().list().join(" ")
+  rejoined(tell(evening, verdict.weigh(evening, report_of(report))))
 }
 
 test "whoever is blamed, only those behind a real cause are named as responsible" (number: u64) {
   evening = Evening(number)
-  acts = acts_of(evening)
-  text = told(evening, acts.map(act => Cause.alone(act.fact())))
+  acts = real_acts(evening)
+  text = told(evening, acts.map(alone))
   names = text.cut_text("Found responsible:").1 else panic("it names somebody")
   for person in Person.all {
     is_guilty = acts.any(act => {
@@ -21,16 +21,12 @@ test "whoever is blamed, only those behind a real cause are named as responsible
 }
 
 test "each cause comes with its chain" {
-  text = told(Evening(7), [:alone(Detail.bass.fact()), :alone(Detail.wine.fact())])
+  text = told(Evening(7), [alone(:bass), alone(:wine)])
   expect text.contains("Missed: Ines rearranged the place cards by colour [cards].")
   expect text.contains("cards > uncles > quarrel > din > buzzer > soaking")
   expect text.contains("Half right: Felix parked the double bass case")
   expect text.contains("bass > aisle > trolley > alarm > soaking table > aisle >")
   expect text.contains("You score 3 out of 10.")
-}
-
-fn acts_of(evening: Evening) -> List<Detail> {
-  Detail.all.filter(detail => detail.is_act() and evening.happened(detail))
 }
 
 test "each guilty act has a printed chain, whose every link is real by the table of details" {
@@ -80,13 +76,13 @@ test "a report that blames no innocent act owes no apology" {
   expect not text.contains("Wrongly blamed")
 }
 
-fn is_soaked_without(evening: Evening, acts: [Detail]) -> Bool {
-  story.imagine(evening, WhatIf { flipped: acts }).is_soaked
+fn is_soaked_with_understudies(evening: Evening, undone: [Detail]) -> Bool {
+  story.imagine(evening, WhatIf { flipped: undone }).is_soaked
 }
 
 test "the reason that clears an act is true" {
   evening = Evening(u64(each(0..40)))
-  acts = acts_of(evening)
+  acts = real_acts(evening)
   guilty = evening.causes.flat_map(cause => cause.acts())
   text = told(evening, acts.map(alone))
   section = text.cut_text("Wrongly blamed:").1 else panic("some acts are innocent")
@@ -94,7 +90,7 @@ test "the reason that clears an act is true" {
     entry = section.cut_text("{act.entry.yes} [{act.name}]. ").1
     expect (entry is none) == guilty.has(act.fact())
     reason = entry else continue
-    expect is_soaked_without(evening, [act])
+    expect is_soaked_with_understudies(evening, [act])
 
     if reason.strip_prefix("It could only have mattered if [") is some(rest) {
       needed = Detail.from_name(rest.cut(']').0) else panic("it names a detail")
@@ -107,7 +103,8 @@ test "the reason that clears an act is true" {
         "It made no difference to the soaking, alone or with any other act."
       )
       for other in acts {
-        expect is_soaked_without(evening, [act, other]) == is_soaked_without(evening, [other])
+        expect is_soaked_with_understudies(evening, [act, other])
+          == is_soaked_with_understudies(evening, [other])
       }
     }
   }

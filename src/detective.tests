@@ -2,6 +2,7 @@
 // at the table of details.
 import ./evening { Evening }
 import ./game { Game }
+import ./helpers { rejoined }
 
 type Detective {
   game: Game,
@@ -17,7 +18,7 @@ type Detective {
 data Suspect { act: Text, stubborn_events: Set<Text> }
 
 fn Detective.say(edit self, line: Str) -> Text {
-  reply = @game.respond(line).join(" ").words().list().join(" ")
+  reply = rejoined(@game.respond(line))
   expect not reply.contains("There isn't time") and not reply.contains("heard nothing")
   reply
 }

@@ -1,5 +1,7 @@
+import ./helpers { all_acts, real_acts }
+
 // A slow model of the rule in NOTES.md, which reads the table of details and nothing else.
-fn is_soaked_without(evening: Evening, undone: [Detail]) -> Bool {
+fn is_soaked_with_no_understudy(evening: Evening, undone: [Detail]) -> Bool {
   var left = Set<Detail>()
   for detail in Detail.all {
     if not evening.happened(detail) or undone.has(detail) { continue }
@@ -11,14 +13,14 @@ fn is_soaked_without(evening: Evening, undone: [Detail]) -> Bool {
 
 test "the causes are all of the smallest sets of acts that the soaking needed" {
   evening = Evening(u64(each(0..25)))
-  acts = Detail.all.filter(detail => detail.is_act() and evening.happened(detail))
+  acts = real_acts(evening)
   var smallest = List<List<Detail>>()
 
   // A set of acts is a mask, and comes after all of its subsets.
   for mask in 0..(1 << acts.size) {
     undone = acts.filter(act => (mask >> (acts.find(act) else panic("it's an act"))) % 2 == 1)
     if smallest.any(set => set.all(act => undone.has(act))) { continue }
-    if not is_soaked_without(evening, undone) { smallest.push(undone) }
+    if not is_soaked_with_no_understudy(evening, undone) { smallest.push(undone) }
   }
 
   expect evening.causes.map(cause => cause.acts()).sorted()
@@ -35,8 +37,7 @@ test "every number gives a soaking with a pair among its causes, the same each t
 test "at least five of the acts that happened are innocent" {
   evening = Evening(u64(each(0..60)))
   guilty = evening.causes.flat_map(cause => cause.acts())
-  acts = Detail.all.filter(detail => detail.is_act() and evening.happened(detail))
-  expect acts.count(act => not guilty.has(act.fact())) >= 5
+  expect real_acts(evening).count(act => not guilty.has(act.fact())) >= 5
 }
 
 test "evenings vary, and no act is always guilty or always innocent" {
@@ -44,7 +45,7 @@ test "evenings vary, and no act is always guilty or always innocent" {
   evenings = List.filled_by(300, number => Evening(u64(number)))
   expect Set.of(evenings.map(evening => evening.world.real)).size == 300
 
-  for act in Detail.all.filter(detail => detail.is_act()) {
+  for act in all_acts() {
     is_guilty = evenings
       .filter(evening => evening.happened(act))
       .map(evening => evening.causes.any(cause => cause.acts().has(act.fact())))

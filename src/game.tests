@@ -1,5 +1,7 @@
+import ./helpers { all_acts, alone, easily_lost_pairs, either, full_scope, real_acts, rejoined }
+
 // The reply, with its lines joined again.
-fn Game.say(edit self, line: Str) -> Text { @respond(line).join(" ").words().list().join(" ") }
+fn Game.say(edit self, line: Str) -> Text { rejoined(@respond(line)) }
 
 test "what the staff say goes in the notebook" {
   var game = Game(Evening(1))
@@ -77,10 +79,9 @@ test "a report can't hedge, since each act is in one finding at most" {
     _ = game.say(line)
   }
 
-  expect game.report.findings
-    == [:either(Detail.bass.fact(), Detail.table.fact()), :alone(Detail.wine.fact())]
+  expect game.report.findings == [either(:bass, :table), alone(:wine)]
   _ = game.say("withdraw table")
-  expect game.report.findings == [:alone(Detail.wine.fact())]
+  expect game.report.findings == [alone(:wine)]
 }
 
 test "submitting or giving up ends the game with the verdict" {
@@ -159,7 +160,7 @@ test "an act that I excuse is neither blamed nor withdrawn" {
 
   _ = game.say("blame lamp and cloche")
   expect game.say("withdraw lamp, not cloche").contains("\"withdraw lamp\"")
-  expect game.report.findings == [:alone(Detail.lamp.fact()), :alone(Detail.cloche.fact())]
+  expect game.report.findings == [alone(:lamp), alone(:cloche)]
 }
 
 // Ways to pick out act A, and to let act B off.
@@ -190,7 +191,7 @@ const excuses: List<Str> = [
 
 test "however I excuse an act, the report stays as it was" (by_name: Bool, picks: (Size, Size)) {
   var game = well_informed()
-  acts = Detail.all.filter(detail => detail.is_act() and game.evening.happened(detail))
+  acts = real_acts(game.evening)
   (chosen, excused) = (acts[picks.0 % acts.size], acts[picks.1 % acts.size])
   wording = if by_name { "{excused.name}" } else { excused.entry.yes }
   for verb in ["blame", "withdraw"] {
@@ -415,7 +416,7 @@ test "nor is the second of two names" {
 test "each act that I list goes in the report" {
   var game = well_informed()
   _ = game.say("blame the place cards, the wine and the lamp")
-  expect game.report.findings == [Detail.cards, :wine, :lamp].map(act => Cause.alone(act.fact()))
+  expect game.report.findings == [alone(:cards), alone(:wine), alone(:lamp)]
 }
 
 test "a blame that takes a guess gets a question, and blames nobody" {
@@ -435,21 +436,14 @@ fn mentions_of(act: Detail, evening: Evening) -> List<Text> {
 
 test "a list of acts is reported in full, or gets a question" {
   evening = Evening(7)
-  acts = Detail.all.filter(detail => detail.is_act())
-  for second in acts {
-    // An act is most easily lost beside one whose description has its name.
-    words = naming.words_of("ladder {second.entry.yes} {second.entry.no}")
-    for first in acts.filter(act => act != second and words.has(act.name)) {
-      both = [first, second].sorted_by(act => act.fact())
-      for before in mentions_of(first, evening) {
-        for after in mentions_of(second, evening) {
-          for line in ["withdraw {before}, {after}", "withdraw {after}, {before}"] {
-            order = command.parse(line, Scope(evening, Set.of(Detail.all))) catch Unclear(_) {
-              continue
-            }
+  for (first, second) in easily_lost_pairs(all_acts()) {
+    both = [first, second].sorted_by(act => act.fact())
+    for before in mentions_of(first, evening) {
+      for after in mentions_of(second, evening) {
+        for line in ["withdraw {before}, {after}", "withdraw {after}, {before}"] {
+          order = command.parse(line, full_scope(evening)) catch Unclear(_) { continue }
 
-            expect (line, order) == (line, some(Command.withdraw(both)))
-          }
+          expect (line, order) == (line, some(Command.withdraw(both)))
         }
       }
     }
@@ -1028,7 +1022,7 @@ test "any spaces or tabs between names in brackets read as one space" {
   var game = Game(Evening(0))
   _ = game.say("what if band and amplifier")
   _ = game.say("blame [band]{gap}[amplifier]")
-  expect game.report.findings == [Detail.amplifier, :band].map(act => Cause.alone(act.fact()))
+  expect game.report.findings == [alone(:amplifier), alone(:band)]
 }
 
 test "a name in brackets isn't taken for part of another's description" {

@@ -1,3 +1,5 @@
+import ./helpers { all_acts, real_acts }
+
 test "everyone blames someone else, keeps quiet about themselves and sticks to it" (number: u64) {
   evening = Evening(number)
   for person in Person.all {
@@ -10,7 +12,7 @@ test "everyone blames someone else, keeps quiet about themselves and sticks to i
 
 test "a doer leaves an act out, but owns up when it's named" {
   evening = Evening(u64(each(0..10)))
-  for act in Detail.all.filter(detail => detail.is_act()) {
+  for act in all_acts() {
     doer = evening.doer(act) else panic("an act has a doer")
     expect answer(evening, doer, act).confirms == evening.happened(act)
     for subject in Detail.all {
@@ -23,7 +25,7 @@ test "a doer leaves an act out, but owns up when it's named" {
 
 test "somebody besides its doer confirms each act that happened" (number: u64) {
   evening = Evening(number)
-  for act in Detail.all.filter(detail => detail.is_act() and evening.happened(detail)) {
+  for act in real_acts(evening) {
     expect Person.all.any(
       person => evening.doer(act) != person and answer(evening, person, act).confirms
     )

@@ -1,4 +1,4 @@
-import ./helpers { alone, either, report_of }
+import ./helpers { alone, either, real_acts, report_of }
 
 test "reports on evening 7" {
   evening = Evening(7)
@@ -19,6 +19,5 @@ test "reports on evening 7" {
 
 test "blaming everyone earns a point at most" (number: u64) {
   evening = Evening(number)
-  acts = Detail.all.filter(detail => detail.is_act() and evening.happened(detail))
-  expect weigh(evening, report_of(acts.map(alone))).score() <= 1
+  expect weigh(evening, report_of(real_acts(evening).map(alone))).score() <= 1
 }
