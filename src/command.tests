@@ -1,8 +1,6 @@
 import ./evening { Evening }
-import ./helpers { all_acts, alone, easily_lost_pairs, either, full_scope }
+import ./helpers { all_acts, alone, easily_lost_pairs, either, full_scope, read }
 import ./prose
-
-fn read(line: Str) -> Command? { parse(line, full_scope(Evening(1))) }
 
 expect read(" \t") == none
 expect read("NOTES") == :notes

@@ -18,11 +18,11 @@ import ./verdict
 pub type Game {
   pub readonly evening: Evening,
   pub readonly is_over: Bool = false,
-  known: Set<Detail>,  // The notebook, which looks up what happened in the evening.
-  trials: List<Trial> = [],
-  report: Report = Report(),
-  offered: WhatIf? = none,       // A guess that was just read back, and is waiting for a "yes".
-  countdown: Countdown? = none,  // There's one in a game against the clock.
+  pub readonly known: Set<Detail>,  // The notebook, which looks up what happened in the evening.
+  pub readonly trials: List<Trial> = [],
+  pub readonly report: Report = Report(),
+  pub readonly countdown: Countdown? = none,  // There's one in a game against the clock.
+  offered: WhatIf? = none,  // A guess that was just read back, and is waiting for a "yes".
 }
   // Only an act that's in the notebook and really happened is ever blamed.
   claim every act: Size {
@@ -56,7 +56,7 @@ spec fn can_blame(evening: Evening, known: Set<Detail>, act: Size) -> Bool {
 }
 
 // A what-if that the player has asked, and how it ended.
-data Trial { question: WhatIf, is_soaked: Bool, understudies: List<Detail> }
+pub data Trial { question: WhatIf, is_soaked: Bool, understudies: List<Detail> }
 
 pub fn Game.new(take evening: Evening) -> Game {
   Game { evening, known: Set.of(Detail.all.filter(detail => detail.is_public())) }

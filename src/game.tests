@@ -1,18 +1,24 @@
-import ./helpers { all_acts, alone, easily_lost_pairs, either, full_scope, real_acts, rejoined }
+import ./helpers {
+  all_acts, alone, easily_lost_pairs, either, fresh_reply, full_scope, real_acts, say, timed,
+  well_informed,
+}
 
-// The reply, with its lines joined again.
-fn Game.say(edit self, line: Str) -> Text { rejoined(@respond(line)) }
+// Puts details in the notes without asking anyone. Only this file's helpers can change a game other
+// than by playing it.
+pub fn learn(edit game: Game, heard: [Detail]) { game.known.extend(heard) }
+
+pub fn drop_read_back(edit game: Game) { game.offered = none }
 
 test "what the staff say goes in the notebook" {
   var game = Game(Evening(1))
-  expect not game.say("notes").contains("[alarm]")
-  for person in Person.all { _ = game.say("ask {person.name} about the sprinklers") }
-  expect game.say("notes").contains("9:31 [alarm] the alarm tripped")
+  expect not say(edit game, "notes").contains("[alarm]")
+  for person in Person.all { _ = say(edit game, "ask {person.name} about the sprinklers") }
+  expect say(edit game, "notes").contains("9:31 [alarm] the alarm tripped")
 }
 
 test "someone who knows nothing points to someone who does" {
   var game = Game(Evening(1))
-  expect game.say("ask Odile about soaking").contains("You might ask")
+  expect say(edit game, "ask Odile about soaking").contains("You might ask")
 }
 
 test "any line gets a reply that fits the screen" (lines: List<Text>) {
@@ -25,23 +31,20 @@ test "any line gets a reply that fits the screen" (lines: List<Text>) {
 
 test "a what-if leaves the real evening in the notebook, and in what the staff say" {
   var game = Game(Evening(1))
-  before = game.say("ask Ravi")
-  _ = game.say("what if the dessert had been served unlit")
-  expect game.say("yes").ends_with("[dessert]: dry.")
-  expect game.say("ask Ravi") == before
+  before = say(edit game, "ask Ravi")
+  _ = say(edit game, "what if the dessert had been served unlit")
+  expect say(edit game, "yes").ends_with("[dessert]: dry.")
+  expect say(edit game, "ask Ravi") == before
 
-  notes = game.say("notes")
+  notes = say(edit game, "notes")
   expect notes.contains("[alarm] the alarm tripped") and notes.contains("the sprinklers opened")
   expect notes.ends_with("What if: => Changing [dessert]: dry.")
 }
 
-// Evening 7, with everything in the notebook.
-fn well_informed() -> Game { Game { evening: Evening(7), known: Set.of(Detail.all) } }
-
 test "the notebook gives each detail as it really was, under the right heading" {
   var game = well_informed()
-  _ = game.say("what if lamp and rain")
-  (went_on, rest) = game.say("notes").cut_text("What didn't go wrong")
+  _ = say(edit game, "what if lamp and rain")
+  (went_on, rest) = say(edit game, "notes").cut_text("What didn't go wrong")
   for detail in Detail.all {
     happened = game.evening.happened(detail)
     section = if happened { went_on } else { rest else panic("not everything happens") }
@@ -59,12 +62,12 @@ test "the notebook gives each detail as it really was, under the right heading" 
 
 test "only an act that's known to have happened can be blamed" {
   var game = Game(Evening(7))
-  expect game.say("blame lamp") == "You've heard nothing about [lamp] yet."
+  expect say(edit game, "blame lamp") == "You've heard nothing about [lamp] yet."
 
   game = well_informed()
-  expect game.say("blame lamp and wind").starts_with("You can only blame somebody's act")
-  expect game.say("blame lamp or rum").starts_with("That never happened")
-  expect game.say("submit").starts_with("Your report is empty") and not game.is_over
+  expect say(edit game, "blame lamp and wind").starts_with("You can only blame somebody's act")
+  expect say(edit game, "blame lamp or rum").starts_with("That never happened")
+  expect say(edit game, "submit").starts_with("Your report is empty") and not game.is_over
 }
 
 test "a report can't hedge, since each act is in one finding at most" {
@@ -76,34 +79,36 @@ test "a report can't hedge, since each act is in one finding at most" {
     "blame table or bass",
     "blame wine",
   ] {
-    _ = game.say(line)
+    _ = say(edit game, line)
   }
 
   expect game.report.findings == [either(:bass, :table), alone(:wine)]
-  _ = game.say("withdraw table")
+  _ = say(edit game, "withdraw table")
   expect game.report.findings == [alone(:wine)]
 }
 
 test "submitting or giving up ends the game with the verdict" {
   var game = well_informed()
-  _ = game.say("blame cards, wine, lamp and cloche")
-  _ = game.say("blame table or bass")
-  expect game.say(each("submit", "give up")).contains("You score 10 out of 10.") and game.is_over
+  _ = say(edit game, "blame cards, wine, lamp and cloche")
+  _ = say(edit game, "blame table or bass")
+  expect say(edit game, each("submit", "give up")).contains("You score 10 out of 10.")
+    and game.is_over
 }
 
 // The names in brackets on the lines that mark an act, in the notebook's section with this heading.
-fn Game.acts_noted(edit self, heading: Str) -> List<Text> {
-  sections = @respond("notes").join("\n")
+fn acts_noted(edit game: Game, heading: Str) -> List<Text> {
+  sections = game.respond("notes").join("\n")
   section =
     sections.split_text("\n\n").first_where(part => part.starts_with(heading)) else return []
   section.lines().filter_map(line => "{(try line.cut_text("* [").1).cut(']').0}")
 }
 
 // If an understudy steps in, asks again with every act that never happened kept out.
-fn Game.stays_dry(edit self, acts: Str) -> Bool {
-  var tale = @say("what if {acts}")
+fn stays_dry(edit game: Game, acts: Str) -> Bool {
+  var tale = say(edit game, "what if {acts}")
   if tale.contains("understudy") {
-    tale = @say("what if {acts} but not {@acts_noted("What didn't").join(", ")}")
+    tale =
+      say(edit game, "what if {acts} but not {acts_noted(edit game, "What didn't").join(", ")}")
   }
 
   tale.ends_with(": dry.")
@@ -121,45 +126,49 @@ test "that's so when an understudy appears only once both of a pair are undone" 
 fn expect_solvable(number: u64) {
   evening = Evening(number)
   var game = Game(evening)
-  while game.say("hint").cut_text("Try: ").1 is some(suggestion) { _ = game.say(suggestion) }
+  while say(edit game, "hint").cut_text("Try: ").1 is some(suggestion) {
+    _ = say(edit game, suggestion)
+  }
 
-  acts = game.acts_noted("What went on")
+  acts = acts_noted(edit game, "What went on")
   var harmless_alone = List<Text>()
   for act in acts {
-    if game.stays_dry(act) {
-      _ = game.say("blame {act}")
+    if stays_dry(edit game, act) {
+      _ = say(edit game, "blame {act}")
       continue
     }
 
     for other in harmless_alone {
-      if game.stays_dry("{act} and {other}") { _ = game.say("blame {act} or {other}") }
+      if stays_dry(edit game, "{act} and {other}") { _ = say(edit game, "blame {act} or {other}") }
     }
 
     harmless_alone.push(act)
   }
 
-  expect game.say("submit").contains("has your report framed")
+  expect say(edit game, "submit").contains("has your report framed")
   expect game.evening == evening
 }
 
 test "wishing away what never happened doesn't make it happen" {
   var game = Game(Evening(7))
   wish = each("the window had been closed", "nobody had opened the window", "no window")
-  expect game.say("what if {wish}").starts_with("In fact, Felix left the big sash window closed")
-  expect game.say("what if window").contains("This time, Felix threw open the big sash window")
-  _ = game.say("what if the window had been open")
-  expect game.say("yes").contains("This time, Felix threw open the big sash window")
+  expect say(edit game, "what if {wish}")
+    .starts_with("In fact, Felix left the big sash window closed")
+  expect say(edit game, "what if window")
+    .contains("This time, Felix threw open the big sash window")
+  _ = say(edit game, "what if the window had been open")
+  expect say(edit game, "yes").contains("This time, Felix threw open the big sash window")
 }
 
 test "an act that I excuse is neither blamed nor withdrawn" {
   var game = Game(Evening(7))
-  _ = game.say("ask Marta")
-  refusal = game.say("blame lamp, not cloche")
+  _ = say(edit game, "ask Marta")
+  refusal = say(edit game, "blame lamp, not cloche")
   expect game.report.findings == []
   expect refusal.contains("\"blame lamp\"")
 
-  _ = game.say("blame lamp and cloche")
-  expect game.say("withdraw lamp, not cloche").contains("\"withdraw lamp\"")
+  _ = say(edit game, "blame lamp and cloche")
+  expect say(edit game, "withdraw lamp, not cloche").contains("\"withdraw lamp\"")
   expect game.report.findings == [alone(:lamp), alone(:cloche)]
 }
 
@@ -198,20 +207,20 @@ test "however I excuse an act, the report stays as it was" (by_name: Bool, picks
     report = game.report.findings
     for excuse in excuses {
       line = "{verb} {excuse.replace("A", chosen.name).replace("B", wording)}"
-      _ = game.say(line)
+      _ = say(edit game, line)
       expect (line, game.report.findings) == (line, report)
     }
 
-    _ = game.say("blame {chosen.name} and {excused.name}")
+    _ = say(edit game, "blame {chosen.name} and {excused.name}")
   }
 }
 
 test "a plain but doesn't keep a detail" {
   var game = Game(Evening(7))
-  refusal = game.say("what if no lamp but the window was open")
+  refusal = say(edit game, "what if no lamp but the window was open")
   expect game.trials == []
   expect refusal.contains("but not")
-  expect game.say("what if bass and table but not wave")
+  expect say(edit game, "what if bass and table but not wave")
     .ends_with("=> Changing [bass] and [table] but not [wave]: dry.")
 }
 
@@ -221,49 +230,44 @@ test "a question about the cloche or the blaze doesn't change the dessert or the
     (0, "what if the garlands hadn't caught fire?"),
   )
   var game = Game(Evening(u64(number)))
-  notes = game.say("notes")
-  reply = game.say(line)
+  notes = say(edit game, "notes")
+  reply = say(edit game, line)
   expect game.trials == []
-  expect reply.starts_with("Do you mean") and game.say("notes") == notes
-}
-
-fn fresh_reply(line: Str, number: u64 = 7) -> Text {
-  var game = Game(Evening(number))
-  game.say(line)
+  expect reply.starts_with("Do you mean") and say(edit game, "notes") == notes
 }
 
 const watered = "what if the wine had been watered?"
 
 test "a guess is read back, and a yes runs it once" {
   var game = Game(Evening(7))
-  expect game.say(watered)
+  expect say(edit game, watered)
     == `Do you mean: what if Ravi poured the wine by the measure [wine]? Type "yes" to hear it.`
-  expect game.say("") == "" and game.say(" \t") == ""
+  expect say(edit game, "") == "" and say(edit game, " \t") == ""
 
-  tale = game.say(each("yes", "Y"))
+  tale = say(edit game, each("yes", "Y"))
   expect tale == fresh_reply("what if wine") and tale.ends_with("=> Changing [wine]: dry.")
-  expect game.say("yes") == nothing_waiting and game.say("no") == nothing_waiting
+  expect say(edit game, "yes") == nothing_waiting and say(edit game, "no") == nothing_waiting
 }
 
 test "any other line drops a guess, which leaves nothing in the notes" {
   var game = Game(Evening(7))
-  notes = game.say("notes")
-  _ = game.say(watered)
+  notes = say(edit game, "notes")
+  _ = say(edit game, watered)
   line = each("no", "staff", "dance", "?", "yes and no", "what if rum but splash", "what if moon")
-  expect game.say(line) == if line == "no" { guess_dropped } else { fresh_reply(line) }
-  expect game.say("yes") == nothing_waiting and game.say("notes") == notes
+  expect say(edit game, line) == if line == "no" { guess_dropped } else { fresh_reply(line) }
+  expect say(edit game, "yes") == nothing_waiting and say(edit game, "notes") == notes
 }
 
 test "a read-back gives each detail the other way, and those that are kept" {
   var game = Game(Evening(7))
-  _ = game.say(watered)
-  expect game.say("what if the lamp was hot and it rained hard, but not wave or splash")
+  _ = say(edit game, watered)
+  expect say(edit game, "what if the lamp was hot and it rained hard, but not wave or splash")
     == """
       Do you mean: what if the rain set in for the night [rain] and Benno kept the dessert's jug away
       from the lamp [lamp] but not [splash] or [wave]? Type "yes" to hear it.
       """.replace("\n", " ")
-  expect game.say("yes") == fresh_reply("what if rain and lamp but not splash or wave")
-  expect game.say("what if bass but not the silly wave").starts_with("Do you mean: what if")
+  expect say(edit game, "yes") == fresh_reply("what if rain and lamp but not splash or wave")
+  expect say(edit game, "what if bass but not the silly wave").starts_with("Do you mean: what if")
 }
 
 test "asking for what was already so gets the facts, either way round" {
@@ -284,8 +288,8 @@ test "a yes to a plain question tells just what its name would" {
     (7, "the door had been shut?", "door"),
   )
   var game = Game(Evening(u64(number)))
-  expect game.say("what if {question}").ends_with("[{name}]? Type \"yes\" to hear it.")
-  tale = game.say("yes")
+  expect say(edit game, "what if {question}").ends_with("[{name}]? Type \"yes\" to hear it.")
+  tale = say(edit game, "yes")
   expect tale == fresh_reply("what if {name}", u64(number))
   expect tale.ends_with(
     "=> Changing [{name}]: {if name == "lamp" { "dry" } else { "still soaked" }}."
@@ -294,23 +298,24 @@ test "a yes to a plain question tells just what its name would" {
 
 test "being set straight adds one note, and leaves the report and the what-ifs alone" {
   var game = Game(Evening(7))
-  _ = game.say("what if lamp")
-  report = game.say("blame lamp")
+  _ = say(edit game, "what if lamp")
+  report = say(edit game, "blame lamp")
   notes = game.respond("notes")
-  expect game.say("what if the jug had been under the lamp").starts_with("In fact,")
+  expect say(edit game, "what if the jug had been under the lamp").starts_with("In fact,")
   expect game.respond("notes") == notes
 
-  expect game.say("what if no cloche and the door had been open").starts_with("In fact, Marta")
+  expect say(edit game, "what if no cloche and the door had been open")
+    .starts_with("In fact, Marta")
   expect game.respond("notes").filter(line => line.has('[') and not notes.has(line)) is [added]
     and added.contains("[door]")
-  expect game.say("report") == report and report.contains("[lamp]")
+  expect say(edit game, "report") == report and report.contains("[lamp]")
 }
 
 test "words that fit several details get a choice, and change nothing" {
   var game = well_informed()
-  _ = game.say("blame door")
+  _ = say(edit game, "blame door")
   before = game
-  expect game.say("{each("blame", "withdraw", "what if", "ask Marta about")} door window")
+  expect say(edit game, "{each("blame", "withdraw", "what if", "ask Marta about")} door window")
     == "Do you mean [door] or [window]? Ask again with the word in brackets."
   expect game == before
 }
@@ -322,8 +327,8 @@ type Pick = cards | wine | bass | table | napkin | kirsch | rum | din
 type Move = learn(Pick) | blame(Pick, Pick) | blame_pair(Pick, Pick) | withdraw(Pick)
 
 // The names in each finding that's on the screen.
-fn Game.findings_shown(edit self) -> List<Set<Pick>> {
-  @say("report").split_text(" - ").list()[1..].map(finding => {
+fn findings_shown(edit game: Game) -> List<Set<Pick>> {
+  say(edit game, "report").split_text(" - ").list()[1..].map(finding => {
     Set.of(Pick.all.filter(pick => finding.contains("[{pick.name}]")))
   })
 }
@@ -349,61 +354,61 @@ test "the report and the score on the screen agree with a plain model" (
   var game = if is_informed { well_informed() } else { Game(Evening(7)) }
   var findings = List<Set<Pick>>()
   for move in moves {
-    notes = game.say("notes")
+    notes = say(edit game, "notes")
     blamable = Pick.all.filter(pick => pick is not :rum | :din and notes.contains("[{pick.name}]"))
     match move {
-      :learn(pick) => _ = game.say("what if {pick.name}")
+      :learn(pick) => _ = say(edit game, "what if {pick.name}")
       :blame(first, second) => {
-        _ = game.say("blame {first.name} and {second.name}")
+        _ = say(edit game, "blame {first.name} and {second.name}")
         if blamable.has(first) and blamable.has(second) {
           findings.retain(finding => not finding.has(first) and not finding.has(second))
           for act in Set.of([first, second]) { findings.push(Set.of([act])) }
         }
       }
       :blame_pair(first, second) => {
-        _ = game.say("blame {first.name} or {second.name}")
+        _ = say(edit game, "blame {first.name} or {second.name}")
         if blamable.has(first) and blamable.has(second) and first != second {
           findings.retain(finding => not finding.has(first) and not finding.has(second))
           findings.push(Set.of([first, second]))
         }
       }
       :withdraw(pick) => {
-        _ = game.say("withdraw {pick.name}")
+        _ = say(edit game, "withdraw {pick.name}")
         findings.retain(finding => not finding.has(pick))
       }
     }
 
-    shown = game.findings_shown()
+    shown = findings_shown(edit game)
     expect shown.size == findings.size and findings.all(finding => shown.has(finding))
   }
 
-  expect game.say("give up").contains("You score {points_for(findings)} out of 10.")
+  expect say(edit game, "give up").contains("You score {points_for(findings)} out of 10.")
 }
 
 test "a window that I ask not to be opened stays closed" {
   var game = Game(Evening(7))
-  reply = game.say("what if the door hadn't been propped open or the window opened?")
+  reply = say(edit game, "what if the door hadn't been propped open or the window opened?")
   expect game.trials == []
   expect reply.starts_with("Do you mean")
 }
 
 test "closing the window instead doesn't open it" {
   var game = Game(Evening(7))
-  reply = game.say("what if Felix had instead closed the window?")
+  reply = say(edit game, "what if Felix had instead closed the window?")
   expect game.trials == []
   expect reply.starts_with("Do you mean")
 }
 
 test "an alarm that isn't cancelled doesn't keep the banquet dry" {
   var game = Game(Evening(7))
-  reply = game.say("what if the alarm hadn't been cancelled?")
+  reply = say(edit game, "what if the alarm hadn't been cancelled?")
   expect game.trials == []
   expect reply.starts_with("Do you mean")
 }
 
 test "a change that I ask for before the if isn't silently left out" {
   var game = Game(Evening(7))
-  reply = game.say("What would have happened with no lamp if it had rained?")
+  reply = say(edit game, "What would have happened with no lamp if it had rained?")
   expect game.trials == []
   expect reply.starts_with("Do you mean")
 }
@@ -415,14 +420,15 @@ test "nor is the second of two names" {
 
 test "each act that I list goes in the report" {
   var game = well_informed()
-  _ = game.say("blame the place cards, the wine and the lamp")
+  _ = say(edit game, "blame the place cards, the wine and the lamp")
   expect game.report.findings == [alone(:cards), alone(:wine), alone(:lamp)]
 }
 
 test "a blame that takes a guess gets a question, and blames nobody" {
   var game = well_informed()
-  reply = game.say(
-    each("blame lamp and pardon cloche", "blame lamp—not cloche", "blame Felix for cloche")
+  reply = say(
+    edit game,
+    each("blame lamp and pardon cloche", "blame lamp—not cloche", "blame Felix for cloche"),
   )
   expect game.report.findings == []
   expect reply == "Do you mean [cloche]? Ask again with the word in brackets."
@@ -458,20 +464,20 @@ test "a word that isn't the act's own leaves the report as it was" {
     for act in [Detail.cards, :wine, :table, :cloche] {
       for mention in mentions_of(act, game.evening) {
         for line in ["{verb} lamp and {stray} {mention}", "{verb} {mention} {stray}"] {
-          _ = game.say(line)
+          _ = say(edit game, line)
           expect (line, game.report.findings) == (line, report)
         }
       }
     }
 
-    _ = game.say("blame lamp, cards, wine, table and cloche")
+    _ = say(edit game, "blame lamp, cards, wine, table and cloche")
   }
 }
 
 test "nobody is blamed for an act by the words for not doing it" {
   var game = well_informed()
   for act in Detail.all {
-    _ = game.say("blame {act.entry.no}")
+    _ = say(edit game, "blame {act.entry.no}")
     expect (act, game.report.findings) == (act, [])
   }
 }
@@ -486,8 +492,9 @@ test "a summary that ends soaked names the understudy, and so do the notes" {
     expect game.respond(line).last() == "=> Changing [measure]: still soaked. Understudy: [splash]."
   }
 
-  expect game.say("what if measure but not splash").ends_with("but not [splash]: still soaked.")
-  expect game.say("what if measure and flame").ends_with("[measure] and [flame]: dry.")
+  expect say(edit game, "what if measure but not splash")
+    .ends_with("but not [splash]: still soaked.")
+  expect say(edit game, "what if measure and flame").ends_with("[measure] and [flame]: dry.")
 }
 
 test "several understudies are named earliest first" {
@@ -500,7 +507,7 @@ test "a summary names just the understudies that its story tells of" {
   evening = Evening(u64(each(0..12)))
   for detail in Detail.all {
     var game = Game(evening)
-    (tale, some(summary)) = game.say("what if {detail.name}").cut_text("=> ") else {
+    (tale, some(summary)) = say(edit game, "what if {detail.name}").cut_text("=> ") else {
       panic("a story has a summary")
     }
 
@@ -516,23 +523,19 @@ test "a summary names just the understudies that its story tells of" {
   }
 }
 
-// Evening 7 against the clock, after these lines.
-fn timed(lines: [Str] = []) -> Game {
-  var game = Game.against_the_clock(Evening(7))
-  for line in lines { _ = game.respond(line) }
-  game
-}
-
 test "an ask takes 5 minutes, a hint or a new story 10, and the rest is free" {
   var game = timed()
   expect game.respond("time") == ["Time: 10:00 pm (480 minutes left)."]
-  expect game.say("ask Marta") == "{fresh_reply("ask Marta")} Time: 10:05 pm (475 minutes left)."
-  expect game.say("what if lamp and cloche").ends_with("dry. Time: 10:15 pm (465 minutes left).")
-  expect game.say("what if cloche and lamp").ends_with("=> Changing [lamp] and [cloche]: dry.")
+  expect say(edit game, "ask Marta")
+    == "{fresh_reply("ask Marta")} Time: 10:05 pm (475 minutes left)."
+  expect say(edit game, "what if lamp and cloche")
+    .ends_with("dry. Time: 10:15 pm (465 minutes left).")
+  expect say(edit game, "what if cloche and lamp")
+    .ends_with("=> Changing [lamp] and [cloche]: dry.")
   expect game.respond("what if lamp but not cloche").last() == "Time: 10:25 pm (455 minutes left)."
   expect game.respond("hint").last() == "Time: 10:35 pm (445 minutes left)."
   for line in ["notes", "blame lamp", "report", "help"] {
-    expect not game.say(line).contains("Time:")
+    expect not say(edit game, line).contains("Time:")
   }
 
   expect game.respond("time") == ["Time: 10:35 pm (445 minutes left)."]
@@ -540,11 +543,12 @@ test "an ask takes 5 minutes, a hint or a new story 10, and the rest is free" {
 
 test "a read-back is free, and its yes pays once" {
   var game = timed(["ask Marta"])
-  expect game.say("what if the jug had been under the lamp")
+  expect say(edit game, "what if the jug had been under the lamp")
     == fresh_reply("what if the jug had been under the lamp")
   for ending in [" Time: 10:15 pm (465 minutes left).", ""] {
-    expect game.say("what if the lamp had been broken").ends_with(`[lamp]? Type "yes" to hear it.`)
-    expect game.say("yes").ends_with("=> Changing [lamp]: dry.{ending}")
+    expect say(edit game, "what if the lamp had been broken")
+      .ends_with(`[lamp]? Type "yes" to hear it.`)
+    expect say(edit game, "yes").ends_with("=> Changing [lamp]: dry.{ending}")
   }
 }
 
@@ -559,14 +563,15 @@ test "what would end after 6:00 am is refused, and the game goes on" {
     expect game.respond(line) == ["There isn't time for that.", times[94]] and game == before
   }
 
-  expect game.say("what if rum") == "You've heard nothing about [rum] yet."
+  expect say(edit game, "what if rum") == "You've heard nothing about [rum] yet."
 
   last_time = "Time: 6:00 am (0 minutes left)."
-  expect game.say("ask Odile") == "{fresh_reply("ask Odile")} The owner is at the door. {last_time}"
+  expect say(edit game, "ask Odile")
+    == "{fresh_reply("ask Odile")} The owner is at the door. {last_time}"
   expect game.respond("ask Ravi") == ["There isn't time for that.", last_time]
   expect game.respond("time") == [last_time]
 
-  _ = game.say("blame lamp")
+  _ = say(edit game, "blame lamp")
   ending = game.respond(each("submit", "give up"))
   expect ending.any(line => line.starts_with("You score 2 out of 10."))
   expect ending.last() == "Finished at 6:00 am."
@@ -592,7 +597,7 @@ test "evening 7 can be solved by 11:05 pm" {
     "blame cloche",
     "blame bass or table",
   ])
-  ending = game.say("submit")
+  ending = say(edit game, "submit")
   expect ending.contains("You score 10 out of 10.") and ending.ends_with("Finished at 11:05 pm.")
 }
 
@@ -604,7 +609,7 @@ test "without the clock, time is no command, and the verdict gives none" {
 test "the introduction and help explain the clock, or else mention the option" {
   is_timed = each(true, false)
   var game = if is_timed { timed() } else { Game(Evening(7)) }
-  for text in [game.introduction().join(" "), game.say("help")] {
+  for text in [game.introduction().join(" "), say(edit game, "help")] {
     expect text.contains("until 6:00 am") == is_timed and text.contains("--clock") != is_timed
   }
 }
@@ -640,7 +645,7 @@ const free_lines: List<Str> = [
 test "the clock agrees with a plain model, and changes no answer" (delay: u8, plays: List<Play>) {
   var game = timed(), untimed = Game(Evening(7)), left = 480, heard = List<(Set<Topic>, Topic?)>()
   for _ in 0..96 - delay % 96 {
-    (_, _) = (game.say("ask Marta"), untimed.say("ask Marta"))
+    (_, _) = (say(edit game, "ask Marta"), say(edit untimed, "ask Marta"))
     left -= 5
   }
 
@@ -705,18 +710,21 @@ test "against the clock, a question about what I haven't heard of is refused for
 
 test "a detail that a story brings up may be named, though it never happened" {
   var game = timed(["ask Marta"])
-  game.known.add(:measure)
-  expect game.say("what if measure but not splash") == "You've heard nothing about [splash] yet."
-  expect game.say("what if measure").contains("Understudy: [splash]. Time: 10:15 pm")
-  expect game.say("what if measure but not splash").contains("still soaked. Time: 10:25 pm")
-  expect game.say("ask Odile about splash").contains("Time: 10:30 pm")
+  learn(edit game, [:measure])
+  expect say(edit game, "what if measure but not splash")
+    == "You've heard nothing about [splash] yet."
+  expect say(edit game, "what if measure").contains("Understudy: [splash]. Time: 10:15 pm")
+  expect say(edit game, "what if measure but not splash").contains("still soaked. Time: 10:25 pm")
+  expect say(edit game, "ask Odile about splash").contains("Time: 10:30 pm")
 }
 
 test "a choice offers only what's in my notes" {
   var game = timed(["ask Marta"])
-  expect game.say(each("blame lamp door", "withdraw door lamp", "ask Marta about lamps doors"))
-    == "Do you mean [lamp]? Ask again with the word in brackets."
-  expect game.say("blame door window").starts_with("Which detail?")
+  expect say(
+    edit game,
+    each("blame lamp door", "withdraw door lamp", "ask Marta about lamps doors"),
+  ) == "Do you mean [lamp]? Ask again with the word in brackets."
+  expect say(edit game, "blame door window").starts_with("Which detail?")
 }
 
 // Ways to bring up a detail in a question, and the questions.
@@ -733,17 +741,17 @@ test "no wording of a detail that I haven't heard of gets an answer, or has it o
   for detail in Detail.all.filter(detail => not detail.is_public()) {
     var before = copy start
     if knows_the_rest {
-      before.known.extend(Detail.all.filter(other => other != detail))
+      learn(edit before, Detail.all.filter(other => other != detail))
     }
 
     for question in questions {
       for wording in wordings_of(detail, evening) {
         var game = copy before
-        reply = game.say("{question} {wording}")
+        reply = say(edit game, "{question} {wording}")
         is_question_back = reply.starts_with("Do you mean") or reply.starts_with("Which detail?")
         expect (wording, reply) == (wording, "You've heard nothing about [{detail.name}] yet.")
           or (is_question_back and not reply.contains("[{detail.name}]"))
-        game.offered = none
+        drop_read_back(edit game)
         expect game == before
       }
     }
@@ -751,14 +759,15 @@ test "no wording of a detail that I haven't heard of gets an answer, or has it o
 }
 
 test "a detail in my notes can be described, though its words name others that aren't" {
-  (evening, start) = (Evening(7), timed())
+  evening = Evening(7)
   for detail in Detail.all {
-    known = Set.of([detail, :dessert, :soaking])
     for question in questions {
       for wording in wordings_of(detail, evening) {
         line = "{question} {wording}"
-        var game = Game { ..start, known }, untimed = Game { evening, known }
-        expect (line, game.say(line).cut_text(" Time: ").0) == (line, untimed.say(line))
+        var game = Game.against_the_clock(evening), untimed = Game(evening)
+        learn(edit game, [detail])
+        learn(edit untimed, [detail])
+        expect (line, say(edit game, line).cut_text(" Time: ").0) == (line, say(edit untimed, line))
       }
     }
   }
@@ -772,10 +781,10 @@ test "against the clock, guessing who did something tells me nothing" {
     "blame Benno's lamp",
   )
   var first = Game.against_the_clock(Evening(1)), second = timed()
-  reply = first.say(line)
-  expect reply == second.say(line)
+  reply = say(edit first, line)
+  expect reply == say(edit second, line)
   expect reply.starts_with("You've heard nothing") or reply.starts_with("Which detail?")
-  expect first.say("time") == "Time: 10:00 pm (480 minutes left)." and second == timed()
+  expect say(edit first, "time") == "Time: 10:00 pm (480 minutes left)." and second == timed()
 }
 
 // A line that tries to find out who did something, or whether it happened.
@@ -825,9 +834,10 @@ fn expect_no_leak(first: Evening, second: Evening, heard: [Detail], probes: [Pro
 
   for probe in probes {
     line = probe.line()
-    var game = Game { evening: first, known, countdown: Countdown() }
-    var twin = Game { evening: second, known, countdown: Countdown() }
-    (reply, twins_reply) = (game.say(line), twin.say(line))
+    var game = Game.against_the_clock(first), twin = Game.against_the_clock(second)
+    learn(edit game, known.keys())
+    learn(edit twin, known.keys())
+    (reply, twins_reply) = (say(edit game, line), say(edit twin, line))
     expect (line, game.countdown) == (line, twin.countdown)
     if game.countdown != Countdown() { continue }
 
@@ -862,7 +872,7 @@ test "that's so however I pin an act on its real doer" {
 test "a doer's name doesn't turn an act that I haven't heard of into a detail that I have" {
   var game = timed()
   doer = each("", "Benno", "Ravi's")
-  expect game.say("ask Marta about {doer} covering the dessert")
+  expect say(edit game, "ask Marta about {doer} covering the dessert")
     == "You've heard nothing about [cloche] yet."
 }
 
@@ -881,17 +891,17 @@ test "a lead names whoever would tell me most, or the first of the staff in a ti
 
 test "leads come and go as I ask, with the latest detail first" {
   var game = Game(Evening(7))
-  _ = game.say("ask Ines about soaking")
+  _ = say(edit game, "ask Ines about soaking")
   expect game.respond("leads") == worth_asking(["Ravi about soaking", "Felix about buzzer"])
 
-  _ = game.say("ask Ravi about soaking")
+  _ = say(edit game, "ask Ravi about soaking")
   expect game.respond("leads")
     == ["Worth asking:", "  ask Ravi about alarm", "  ask Felix about buzzer"]
 }
 
 test "a story's details are leads, whether they happened or not" {
   var game = Game(Evening(7))
-  _ = game.say("what if lamp")
+  _ = say(edit game, "what if lamp")
   expect game.respond("leads") == worth_asking([
     "Ines about soaking",
     "Ravi about alarm",
@@ -900,7 +910,7 @@ test "a story's details are leads, whether they happened or not" {
   ])
 
   game = Game(Evening(7))
-  _ = game.say("what if measure")
+  _ = say(edit game, "what if measure")
   expect game.respond("leads")
     == worth_asking(["Ravi about soaking", "Odile about fuel", "Odile about splash"])
   expect not game.evening.happened(:fuel) and not game.evening.happened(:splash)
@@ -909,26 +919,26 @@ test "a story's details are leads, whether they happened or not" {
 test "following the first lead each time uses them all up" {
   var game = Game(Evening(7)), asked = List<Text>()
   while game.respond("leads") is ["Worth asking:", first, ..] {
-    _ = game.say(first)
+    _ = say(edit game, first)
     asked.push(first)
   }
 
   expect asked.size == 21 and asked.last() == "  ask Ines about napkin"
   expect game.respond("leads") == ["You have no leads left."]
-  expect game.say("hint").starts_with("You've heard it all")
+  expect say(edit game, "hint").starts_with("You've heard it all")
 }
 
 test "leads leaves my notes and report alone, and drops a read-back" {
   var game = Game(Evening(7))
-  for line in ["ask Marta", "blame lamp"] { _ = game.say(line) }
-  papers = (game.say("notes"), game.say("report"))
+  for line in ["ask Marta", "blame lamp"] { _ = say(edit game, line) }
+  papers = (say(edit game, "notes"), say(edit game, "report"))
   listed = worth_asking(["Ravi about soaking", "Ines about napkin"])
   expect game.respond("leads") == listed and game.respond("leads") == listed
-  expect (game.say("notes"), game.say("report")) == papers
+  expect (say(edit game, "notes"), say(edit game, "report")) == papers
 
-  expect game.say("what if the lamp had been broken").ends_with(`Type "yes" to hear it.`)
+  expect say(edit game, "what if the lamp had been broken").ends_with(`Type "yes" to hear it.`)
   expect game.respond("leads") == listed
-  expect game.say("yes") == "There's no question waiting for a yes or a no."
+  expect say(edit game, "yes") == "There's no question waiting for a yes or a no."
 }
 
 test "help gives the rule for what-ifs" {
@@ -944,28 +954,28 @@ test "the introduction and help list leads" {
 
 test "against the clock, leads takes as long as a hint, since it tells me who knows more" {
   var game = timed()
-  expect game.say("leads") == "{fresh_reply("leads")} Time: 10:10 pm (470 minutes left)."
+  expect say(edit game, "leads") == "{fresh_reply("leads")} Time: 10:10 pm (470 minutes left)."
 
-  game.known.extend(Detail.all)
+  learn(edit game, Detail.all)
   expect game.respond("leads") == ["You have no leads left.", "Time: 10:20 pm (460 minutes left)."]
 
-  for _ in 0..91 { _ = game.say("ask Marta") }
+  for _ in 0..91 { _ = say(edit game, "ask Marta") }
   expect game.respond("leads") == ["There isn't time for that.", "Time: 5:55 am (5 minutes left)."]
 }
 
-// The ticket's rule for leads, worked out by putting every question to a copy of the game.
-fn Game.leads_by_asking(self) -> List<Text> {
+// What `leads` should print, worked out by putting every question to a copy of the game.
+fn leads_by_asking(game: Game) -> List<Text> {
   var lines = List<Text>()
   for subject in reverse Detail.all {
-    if not @known.has(subject) { continue }
+    if not game.known.has(subject) { continue }
 
     var most = 0, best: Text? = none
     for person in Person.all {
       question = "ask {person.title} about {subject.name}"
-      var trial = copy self
-      reply = trial.say(question)
+      var trial = copy game
+      reply = say(edit trial, question)
       news =
-        Detail.all.count(detail => not @known.has(detail) and reply.contains("[{detail.name}]"))
+        Detail.all.count(detail => not game.known.has(detail) and reply.contains("[{detail.name}]"))
       if news > most { (most, best) = (news, question) }
     }
 
@@ -981,9 +991,9 @@ test "leads agrees with asking everyone about all that's in my notes, and change
 ) {
   set_time_limit(120s)
   var game = Game(Evening(number))
-  game.known.extend(heard)
+  learn(edit game, heard)
   before = game
-  expect game.respond("leads") == before.leads_by_asking()
+  expect game.respond("leads") == leads_by_asking(before)
   expect game == before
 }
 
@@ -1005,11 +1015,11 @@ test "a change between two but nots isn't kept" {
     (7, "what if bass but not wave, and table but not wave"),
   )
   var game = Game(Evening(u64(number)))
-  notes = game.say("notes")
+  notes = say(edit game, "notes")
   refusal = game.respond(line)
   expect game.trials == []
   expect refusal.any(shown => shown.contains(`"what if door and rum but not fan or splash"`))
-  expect game.say("yes") == nothing_waiting and game.say("notes") == notes
+  expect say(edit game, "yes") == nothing_waiting and say(edit game, "notes") == notes
   expect fresh_reply("what if measure and coats but not splash or stack", 46)
     .ends_with("=> Changing [coats] and [measure] but not [splash] or [stack]: dry.")
 }
@@ -1020,23 +1030,24 @@ test "any spaces or tabs between names in brackets read as one space" {
     .ends_with("=> Changing [wine] and [measure] but not [splash]: dry.")
 
   var game = Game(Evening(0))
-  _ = game.say("what if band and amplifier")
-  _ = game.say("blame [band]{gap}[amplifier]")
+  _ = say(edit game, "what if band and amplifier")
+  _ = say(edit game, "blame [band]{gap}[amplifier]")
   expect game.report.findings == [alone(:amplifier), alone(:band)]
 }
 
 test "a name in brackets isn't taken for part of another's description" {
   gap = each(" with ", " - ")
   var game = Game(Evening(11))
-  refusal = game.say("what if [wine]{gap}[measure] but not [splash]")
+  refusal = say(edit game, "what if [wine]{gap}[measure] but not [splash]")
   expect game == Game(Evening(11))
   expect refusal.starts_with("Each name in brackets is a separate detail.")
 
   game = Game(Evening(0))
-  _ = game.say("what if band and amplifier")
-  expect game.say("blame [band]{gap}[amplifier]") == refusal and game.report.findings == []
-  report = game.say("blame band and amplifier")
-  expect game.say("withdraw [band]{gap}[amplifier]") == refusal and game.say("report") == report
+  _ = say(edit game, "what if band and amplifier")
+  expect say(edit game, "blame [band]{gap}[amplifier]") == refusal and game.report.findings == []
+  report = say(edit game, "blame band and amplifier")
+  expect say(edit game, "withdraw [band]{gap}[amplifier]") == refusal
+    and say(edit game, "report") == report
 }
 
 test "a sentence is read back, so it can't run the wrong way or on another detail" {
@@ -1048,10 +1059,10 @@ test "a sentence is read back, so it can't run the wrong way or on another detai
     (11, "measure and the splash as it was"),
   )
   var game = Game(Evening(u64(number)))
-  notes = game.say("notes")
-  reply = game.say("what if {question}")
+  notes = say(edit game, "notes")
+  reply = say(edit game, "what if {question}")
   expect game.trials == []
-  expect reply.starts_with("Do you mean: what if") and game.say("notes") == notes
+  expect reply.starts_with("Do you mean: what if") and say(edit game, "notes") == notes
 }
 
 test "a yes then tells the story, and against the clock it's the yes that pays" {
@@ -1064,10 +1075,11 @@ test "a yes then tells the story, and against the clock it's the yes that pays" 
   (game_start, time) =
     each((Game(Evening(7)), ""), (timed(["ask Marta"]), " Time: 10:15 pm (465 minutes left)."))
   var game = copy game_start, by_name = copy game_start
-  expect game.say(line)
+  expect say(edit game, line)
     == `Do you mean: what if Benno kept the dessert's jug away from the lamp [lamp]? Type "yes" to hear it.`
-  tale = game.say("yes")
-  expect tale == by_name.say("what if lamp") and tale.ends_with("=> Changing [lamp]: dry.{time}")
+  tale = say(edit game, "yes")
+  expect tale == say(edit by_name, "what if lamp")
+    and tale.ends_with("=> Changing [lamp]: dry.{time}")
 }
 
 test "a list of names runs at once" {
@@ -1090,7 +1102,7 @@ test "calling someone by their job keeps my subject" {
   expect fresh_reply(line).contains("[alarm]")
 
   var game = timed()
-  expect game.say("ask the bartender [lamp]") == "You've heard nothing about [lamp] yet."
+  expect say(edit game, "ask the bartender [lamp]") == "You've heard nothing about [lamp] yet."
   expect game == timed()
 }
 
@@ -1131,7 +1143,7 @@ test "a name, a job or both get the same reply, at the same price" (
 ) {
   set_time_limit(120s)
   var game = if is_timed { timed() } else { Game(Evening(7)) }
-  game.known.extend(heard)
+  learn(edit game, heard)
   var by_name = copy game
   for call in calls {
     (person, detail) = (call.person, call.detail)
@@ -1148,7 +1160,8 @@ test "a name, a job or both get the same reply, at the same price" (
       .replace("NAME", person.title)
       .replace("JOB", person.job)
     line = frame.replace("WHO", who)
-    expect (line, game.say(line)) == (line, by_name.say(frame.replace("WHO", person.title)))
+    expect (line, say(edit game, line))
+      == (line, say(edit by_name, frame.replace("WHO", person.title)))
     expect game == by_name
   }
 }
@@ -1173,7 +1186,7 @@ test "a plain question gets the general account, though it has a job or an again
     (0, "what if soup", "ask Marta again", "ask Marta"),
   )
   var game = Game(Evening(u64(number)))
-  for before in [earlier, "ask Marta"] { _ = game.say(before) }
+  for before in [earlier, "ask Marta"] { _ = say(edit game, before) }
   var asked_plainly = copy game
-  expect game.say(line) == asked_plainly.say(plain)
+  expect say(edit game, line) == say(edit asked_plainly, plain)
 }

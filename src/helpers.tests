@@ -1,7 +1,9 @@
 // What the tests of several subjects share.
 import ./causes { Cause }
+import ./command { Command }
 import ./details { Detail }
 import ./evening { Evening }
+import ./game { Game, learn }
 import ./naming
 import ./report { Report }
 import ./scope { Scope }
@@ -36,4 +38,28 @@ pub fn easily_lost_pairs(details: [Detail]) -> List<(Detail, Detail)> {
     words = naming.words_of("{details[0].name} {second.entry.yes} {second.entry.no}")
     details.filter(first => first != second and words.has(first.name)).map(first => (first, second))
   })
+}
+
+pub fn read(line: Str) -> Command? { command.parse(line, full_scope(Evening(1))) }
+
+pub fn say(edit game: Game, line: Str) -> Text { rejoined(game.respond(line)) }
+
+// The reply to the first line of a game without the clock.
+pub fn fresh_reply(line: Str, number: u64 = 7) -> Text {
+  var game = Game(Evening(number))
+  say(edit game, line)
+}
+
+// Evening 7, with everything in the notebook.
+pub fn well_informed() -> Game {
+  var game = Game(Evening(7))
+  learn(edit game, Detail.all)
+  game
+}
+
+// Evening 7 against the clock, after these lines.
+pub fn timed(lines: [Str] = []) -> Game {
+  var game = Game.against_the_clock(Evening(7))
+  for line in lines { _ = game.respond(line) }
+  game
 }
