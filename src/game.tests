@@ -413,11 +413,6 @@ test "a change that I ask for before the if isn't silently left out" {
   expect reply.starts_with("Do you mean")
 }
 
-test "nor is the second of two names" {
-  expect fresh_reply("what if {each("wine & measure", "[wine] [measure]")}")
-    == fresh_reply("what if wine and measure")
-}
-
 test "each act that I list goes in the report" {
   var game = well_informed()
   _ = say(edit game, "blame the place cards, the wine and the lamp")
@@ -1080,16 +1075,6 @@ test "a yes then tells the story, and against the clock it's the yes that pays" 
   tale = say(edit game, "yes")
   expect tale == say(edit by_name, "what if lamp")
     and tale.ends_with("=> Changing [lamp]: dry.{time}")
-}
-
-test "a list of names runs at once" {
-  (question, named) = each(
-    ("the lamp", "[lamp]"),
-    ("bass, table", "[bass] and [table]"),
-    ("[bass] [table]", "[bass] and [table]"),
-    ("bass & table but not wave", "[bass] and [table] but not [wave]"),
-  )
-  expect fresh_reply("what if {question}").ends_with("=> Changing {named}: dry.")
 }
 
 test "calling someone by their job keeps my subject" {

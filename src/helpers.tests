@@ -40,7 +40,8 @@ pub fn easily_lost_pairs(details: [Detail]) -> List<(Detail, Detail)> {
   })
 }
 
-pub fn read(line: Str) -> Command? { command.parse(line, full_scope(Evening(1))) }
+// How the line is read in evening 1, with every detail in the notes.
+pub fn parsed(line: Str) -> Command? { command.parse(line, full_scope(Evening(1))) }
 
 pub fn say(edit game: Game, line: Str) -> Text { rejoined(game.respond(line)) }
 

@@ -1,7 +1,7 @@
 // What the words of a what-if settle: which details, and which way.
 import ./command { AlreadySo, parse, settled }
 import ./evening { Evening }
-import ./helpers { all_acts, full_scope, read }
+import ./helpers { all_acts, full_scope, parsed }
 import ./prose
 import ./story { WhatIf }
 
@@ -178,7 +178,7 @@ test "a detail's own words don't always settle it" {
     "lamp but not no cloche",
     "lamp but not wave and it had rained",
   ])
-  expect read("what if the dessert hadn't been on the trolley") fails Unclear { .. }
+  expect parsed("what if the dessert hadn't been on the trolley") fails Unclear { .. }
 }
 
 // No detail is the cancelling itself, though the descriptions of two mention it.
@@ -232,11 +232,12 @@ test "one detail in doubt leaves the whole question unsettled" {
 }
 
 test "anything more before the if leaves a question unsettled" {
-  expect read("what would have happened if the door had been open") fails AlreadySo {
+  expect parsed("what would have happened if the door had been open") fails AlreadySo {
     detail: :door,
   }
 
-  expect read("what would have happened with no lamp if the door had been open") is some(:guess(_))
+  expect parsed("what would have happened with no lamp if the door had been open")
+    is some(:guess(_))
 }
 
 test "a description that's denied never comes true" {
