@@ -1,5 +1,5 @@
 import ./evening { Evening }
-import ./helpers { all_acts, alone, easily_lost_pairs, either, full_scope, parsed }
+import ./helpers { all_acts, alone, either, full_scope, parsed }
 import ./prose
 
 expect parsed(" \t") == none
@@ -15,20 +15,6 @@ test "questions" {
   expect parsed("ask Marta about") fails naming.Unclear { candidates: [] }
 }
 
-test "what-ifs with a but" {
-  expect parsed("what if measure and rum, but not splash, wave")
-    == :what_if(WhatIf { flipped: [:rum, :measure], kept: [:splash, :wave] })
-  expect parsed("what if rum but not rum") fails Confusion.flipped_and_kept
-  expect parsed(
-    each("what if", "what if but not rum", "what if rum but not", "what if rum but not wave, not")
-  ) fails naming.Unclear { .. }
-
-  expect parsed(each("what if but rum", "what if rum but")) fails Confusion.stray_but
-  expect parsed(
-    "what happens, but not to the fan, if rum but not splash"
-  ) fails Confusion.second_but_not
-}
-
 test "findings" {
   expect parsed("blame fan and door") == :blame([alone(:door), alone(:fan)])
   expect parsed(
@@ -41,24 +27,6 @@ test "any act can be blamed or withdrawn in the words that the game prints for i
   for act in all_acts() {
     expect parsed("blame {act.entry.yes}") == :blame([alone(act)])
     expect parsed("withdraw {act.entry.yes}") == :withdraw([act])
-  }
-}
-
-test "a detail is kept after but not, and after no other but" {
-  scope = full_scope(Evening(1))
-  start = each("what if rain", "what if rain but not wind")
-  for detail in Detail.all[2..] {
-    line = "{start} but not {detail.name}"
-    if start.ends_with("wind") {
-      expect parse(line, scope) fails Confusion.second_but_not
-    } else {
-      expect parse(line, scope) == :what_if(WhatIf { flipped: [:rain], kept: [detail] })
-    }
-
-    for wording in ["{detail.name}", "no {detail.name}", detail.entry.yes, detail.entry.no] {
-      if wording.starts_with("not ") { continue }
-      expect parse("{start} but {wording}", scope) fails Confusion(_)
-    }
   }
 }
 
@@ -99,72 +67,6 @@ test "whoever is mentioned first is the one who's asked" {
       }
     }
   }
-}
-
-// Those of `named` that the line passes over, though it's read back or carried out.
-fn left_out(line: Str, named: [Detail], scope: Scope) -> List<Detail> {
-  order = parse(line, scope) catch _ { return [] }
-  counted = match order {
-    some(:what_if(asked) | :guess(asked)) => asked.flipped + asked.kept
-    some(:blame(findings)) =>
-      findings.flat_map(finding => finding.acts()).map(act => Detail.all[act])
-    some(:withdraw(acts)) => acts
-    else => panic("{line} is no what-if, blame or withdraw")
-  }
-
-  named.filter(detail => not counted.has(detail))
-}
-
-test "every name in brackets counts, whatever comes between them" {
-  scope = full_scope(Evening(7))
-  frame = each(
-    "what if X GAP Y",
-    "what if soaking but not X GAP Y",
-    "what happens to X if GAP Y",
-    "blame X GAP Y",
-    "blame urn or X GAP Y",
-    "withdraw X GAP Y",
-  )
-  for (first, second) in easily_lost_pairs(Detail.all) {
-    for gap in ["", "with", "-", "the", "'s", "zzz", "\u{a0}"] {
-      for (x, y) in [(first, second), (second, first)] {
-        line = frame.replace("X", prose.tag(x)).replace("Y", prose.tag(y)).replace("GAP", gap)
-        expect (line, left_out(line, [x, y], scope)) == (line, [])
-      }
-    }
-  }
-}
-
-test "so does a name that's put in brackets inside another detail's description" {
-  (evening, verb) = (Evening(7), each("what if", "what if soaking but not", "blame", "withdraw"))
-  scope = full_scope(evening)
-  for detail in Detail.all {
-    for happens in [true, false] {
-      clause = prose.clause(evening, detail, happens)
-      words = naming.words_of(clause)
-      for other in Detail.all.filter(each => each != detail and words.has(each.name)) {
-        line = "{verb} {clause.replace(other.name, prose.tag(other))} {prose.tag(detail)}"
-        expect (line, left_out(line, [detail, other], scope)) == (line, [])
-      }
-    }
-  }
-}
-
-type Blank = space | tab
-
-test "a run of spaces and tabs reads as one space" (pieces: List<(Size, Blank, List<Blank>)>) {
-  choices: List<Str> = ["[wine]", "[measure]", "the", "[", "]", "&", ",", "lamp"]
-  var plain = "", spaced = ""
-  for (pick, blank, more) in pieces {
-    piece = choices[pick % choices.size]
-    plain.add("{piece} ")
-    spaced.add(piece)
-    for next in [blank] + more {
-      spaced.add(if next is :space { " " } else { "\t" })
-    }
-  }
-
-  expect naming.words_of(spaced) == naming.words_of(plain)
 }
 
 // Words that only say whom I'm asking, or that I've asked before.

@@ -368,9 +368,9 @@ fn Game.read_back(edit self, question: WhatIf) -> List<Text> {
   )
 }
 
-const nothing_waiting = "There's no question waiting for a yes or a no."
+pub const nothing_waiting = "There's no question waiting for a yes or a no."
 
-const guess_dropped = """
+pub const guess_dropped = """
   Then name each detail by its word in brackets, as in "what if rum". "notes" lists yours.
   """
 

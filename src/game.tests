@@ -215,15 +215,6 @@ test "however I excuse an act, the report stays as it was" (by_name: Bool, picks
   }
 }
 
-test "a plain but doesn't keep a detail" {
-  var game = Game(Evening(7))
-  refusal = say(edit game, "what if no lamp but the window was open")
-  expect game.trials == []
-  expect refusal.contains("but not")
-  expect say(edit game, "what if bass and table but not wave")
-    .ends_with("=> Changing [bass] and [table] but not [wave]: dry.")
-}
-
 test "a question about the cloche or the blaze doesn't change the dessert or the garlands" {
   (number, line) = each(
     (7, "what if the dessert hadn't been covered?"),
@@ -1002,47 +993,6 @@ test "any lead can be typed just as it's printed, with or without the clock" {
         == Command.ask(person, subject)
     }
   }
-}
-
-test "a change between two but nots isn't kept" {
-  (number, line) = each(
-    (46, "what if measure but not splash and coats but not stack"),
-    (7, "what if bass but not wave, and table but not wave"),
-  )
-  var game = Game(Evening(u64(number)))
-  notes = say(edit game, "notes")
-  refusal = game.respond(line)
-  expect game.trials == []
-  expect refusal.any(shown => shown.contains(`"what if door and rum but not fan or splash"`))
-  expect say(edit game, "yes") == nothing_waiting and say(edit game, "notes") == notes
-  expect fresh_reply("what if measure and coats but not splash or stack", 46)
-    .ends_with("=> Changing [coats] and [measure] but not [splash] or [stack]: dry.")
-}
-
-test "any spaces or tabs between names in brackets read as one space" {
-  gap = each("  ", "\t", " \t ")
-  expect fresh_reply("what if [wine]{gap}[measure] but not [splash]", 11)
-    .ends_with("=> Changing [wine] and [measure] but not [splash]: dry.")
-
-  var game = Game(Evening(0))
-  _ = say(edit game, "what if band and amplifier")
-  _ = say(edit game, "blame [band]{gap}[amplifier]")
-  expect game.report.findings == [alone(:amplifier), alone(:band)]
-}
-
-test "a name in brackets isn't taken for part of another's description" {
-  gap = each(" with ", " - ")
-  var game = Game(Evening(11))
-  refusal = say(edit game, "what if [wine]{gap}[measure] but not [splash]")
-  expect game == Game(Evening(11))
-  expect refusal.starts_with("Each name in brackets is a separate detail.")
-
-  game = Game(Evening(0))
-  _ = say(edit game, "what if band and amplifier")
-  expect say(edit game, "blame [band]{gap}[amplifier]") == refusal and game.report.findings == []
-  report = say(edit game, "blame band and amplifier")
-  expect say(edit game, "withdraw [band]{gap}[amplifier]") == refusal
-    and say(edit game, "report") == report
 }
 
 test "a sentence is read back, so it can't run the wrong way or on another detail" {
