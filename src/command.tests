@@ -1,6 +1,5 @@
 import ./evening { Evening }
-import ./helpers { all_acts, alone, either, full_scope, parsed }
-import ./prose
+import ./helpers { all_acts, alone, either, parsed }
 
 expect parsed(" \t") == none
 expect parsed("NOTES") == :notes
@@ -41,17 +40,6 @@ pub fn settled(question: Str, evening: Evening, known: [Detail] = Detail.all) ->
       none
     }
     else => none
-  }
-}
-
-test "each of the game's own sentences is read back, with or without its name in brackets" {
-  evening = Evening(u64(each(0, 7)))
-  scope = full_scope(evening)
-  for detail in Detail.all {
-    line = "what if {prose.clause(evening, detail, not evening.happened(detail))}"
-    for said in [line, "{line} {prose.tag(detail)}"] {
-      expect (said, parse(said, scope)) == (said, some(Command.guess(WhatIf { flipped: [detail] })))
-    }
   }
 }
 

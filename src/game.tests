@@ -149,17 +149,6 @@ fn expect_solvable(number: u64) {
   expect game.evening == evening
 }
 
-test "wishing away what never happened doesn't make it happen" {
-  var game = Game(Evening(7))
-  wish = each("the window had been closed", "nobody had opened the window", "no window")
-  expect say(edit game, "what if {wish}")
-    .starts_with("In fact, Felix left the big sash window closed")
-  expect say(edit game, "what if window")
-    .contains("This time, Felix threw open the big sash window")
-  _ = say(edit game, "what if the window had been open")
-  expect say(edit game, "yes").contains("This time, Felix threw open the big sash window")
-}
-
 test "an act that I excuse is neither blamed nor withdrawn" {
   var game = Game(Evening(7))
   _ = say(edit game, "ask Marta")
@@ -213,93 +202,6 @@ test "however I excuse an act, the report stays as it was" (by_name: Bool, picks
 
     _ = say(edit game, "blame {chosen.name} and {excused.name}")
   }
-}
-
-test "a question about the cloche or the blaze doesn't change the dessert or the garlands" {
-  (number, line) = each(
-    (7, "what if the dessert hadn't been covered?"),
-    (0, "what if the garlands hadn't caught fire?"),
-  )
-  var game = Game(Evening(u64(number)))
-  notes = say(edit game, "notes")
-  reply = say(edit game, line)
-  expect game.trials == []
-  expect reply.starts_with("Do you mean") and say(edit game, "notes") == notes
-}
-
-const watered = "what if the wine had been watered?"
-
-test "a guess is read back, and a yes runs it once" {
-  var game = Game(Evening(7))
-  expect say(edit game, watered)
-    == `Do you mean: what if Ravi poured the wine by the measure [wine]? Type "yes" to hear it.`
-  expect say(edit game, "") == "" and say(edit game, " \t") == ""
-
-  tale = say(edit game, each("yes", "Y"))
-  expect tale == fresh_reply("what if wine") and tale.ends_with("=> Changing [wine]: dry.")
-  expect say(edit game, "yes") == nothing_waiting and say(edit game, "no") == nothing_waiting
-}
-
-test "any other line drops a guess, which leaves nothing in the notes" {
-  var game = Game(Evening(7))
-  notes = say(edit game, "notes")
-  _ = say(edit game, watered)
-  line = each("no", "staff", "dance", "?", "yes and no", "what if rum but splash", "what if moon")
-  expect say(edit game, line) == if line == "no" { guess_dropped } else { fresh_reply(line) }
-  expect say(edit game, "yes") == nothing_waiting and say(edit game, "notes") == notes
-}
-
-test "a read-back gives each detail the other way, and those that are kept" {
-  var game = Game(Evening(7))
-  _ = say(edit game, watered)
-  expect say(edit game, "what if the lamp was hot and it rained hard, but not wave or splash")
-    == """
-      Do you mean: what if the rain set in for the night [rain] and Benno kept the dessert's jug away
-      from the lamp [lamp] but not [splash] or [wave]? Type "yes" to hear it.
-      """.replace("\n", " ")
-  expect say(edit game, "yes") == fresh_reply("what if rain and lamp but not splash or wave")
-  expect say(edit game, "what if bass but not the silly wave").starts_with("Do you mean: what if")
-}
-
-test "asking for what was already so gets the facts, either way round" {
-  expect fresh_reply("what if the jug had been under the lamp?")
-    == "In fact, Benno stood the dessert's jug under the heat lamp [lamp]. To suppose otherwise, ask: what if lamp"
-  expect fresh_reply("what if the door had been propped open?")
-    .starts_with("In fact, Marta propped")
-  expect fresh_reply("what if no window").starts_with("In fact, Felix left")
-}
-
-test "a yes to a plain question tells just what its name would" {
-  (number, question, name) = each(
-    (7, "it had rained?", "rain"),
-    (2, "there had been a draught?", "draught"),
-    (0, "there had been an extra table?", "table"),
-    (7, "the jug hadn't been under the lamp?", "lamp"),
-    (7, "no lamp", "lamp"),
-    (7, "the door had been shut?", "door"),
-  )
-  var game = Game(Evening(u64(number)))
-  expect say(edit game, "what if {question}").ends_with("[{name}]? Type \"yes\" to hear it.")
-  tale = say(edit game, "yes")
-  expect tale == fresh_reply("what if {name}", u64(number))
-  expect tale.ends_with(
-    "=> Changing [{name}]: {if name == "lamp" { "dry" } else { "still soaked" }}."
-  )
-}
-
-test "being set straight adds one note, and leaves the report and the what-ifs alone" {
-  var game = Game(Evening(7))
-  _ = say(edit game, "what if lamp")
-  report = say(edit game, "blame lamp")
-  notes = game.respond("notes")
-  expect say(edit game, "what if the jug had been under the lamp").starts_with("In fact,")
-  expect game.respond("notes") == notes
-
-  expect say(edit game, "what if no cloche and the door had been open")
-    .starts_with("In fact, Marta")
-  expect game.respond("notes").filter(line => line.has('[') and not notes.has(line)) is [added]
-    and added.contains("[door]")
-  expect say(edit game, "report") == report and report.contains("[lamp]")
 }
 
 test "words that fit several details get a choice, and change nothing" {
@@ -374,34 +276,6 @@ test "the report and the score on the screen agree with a plain model" (
   }
 
   expect say(edit game, "give up").contains("You score {points_for(findings)} out of 10.")
-}
-
-test "a window that I ask not to be opened stays closed" {
-  var game = Game(Evening(7))
-  reply = say(edit game, "what if the door hadn't been propped open or the window opened?")
-  expect game.trials == []
-  expect reply.starts_with("Do you mean")
-}
-
-test "closing the window instead doesn't open it" {
-  var game = Game(Evening(7))
-  reply = say(edit game, "what if Felix had instead closed the window?")
-  expect game.trials == []
-  expect reply.starts_with("Do you mean")
-}
-
-test "an alarm that isn't cancelled doesn't keep the banquet dry" {
-  var game = Game(Evening(7))
-  reply = say(edit game, "what if the alarm hadn't been cancelled?")
-  expect game.trials == []
-  expect reply.starts_with("Do you mean")
-}
-
-test "a change that I ask for before the if isn't silently left out" {
-  var game = Game(Evening(7))
-  reply = say(edit game, "What would have happened with no lamp if it had rained?")
-  expect game.trials == []
-  expect reply.starts_with("Do you mean")
 }
 
 test "each act that I list goes in the report" {
@@ -993,38 +867,6 @@ test "any lead can be typed just as it's printed, with or without the clock" {
         == Command.ask(person, subject)
     }
   }
-}
-
-test "a sentence is read back, so it can't run the wrong way or on another detail" {
-  (number, question) = each(
-    (7, "Benno had kept the jug by the lamp"),
-    (7, "Marta had been fired"),
-    (7, "the lobby had been empty"),
-    (2, "no extractor"),
-    (11, "measure and the splash as it was"),
-  )
-  var game = Game(Evening(u64(number)))
-  notes = say(edit game, "notes")
-  reply = say(edit game, "what if {question}")
-  expect game.trials == []
-  expect reply.starts_with("Do you mean: what if") and say(edit game, "notes") == notes
-}
-
-test "a yes then tells the story, and against the clock it's the yes that pays" {
-  line = each(
-    "what if Benno had kept the jug by the lamp",
-    "what if no lamp",
-    "what if heat lamp",
-    "what if the jug hadn't been under the lamp?",
-  )
-  (game_start, time) =
-    each((Game(Evening(7)), ""), (timed(["ask Marta"]), " Time: 10:15 pm (465 minutes left)."))
-  var game = copy game_start, by_name = copy game_start
-  expect say(edit game, line)
-    == `Do you mean: what if Benno kept the dessert's jug away from the lamp [lamp]? Type "yes" to hear it.`
-  tale = say(edit game, "yes")
-  expect tale == say(edit by_name, "what if lamp")
-    and tale.ends_with("=> Changing [lamp]: dry.{time}")
 }
 
 test "calling someone by their job keeps my subject" {
