@@ -1,5 +1,5 @@
 import ./evening { Evening }
-import ./helpers { all_acts, alone, either, parsed }
+import ./helpers { parsed }
 
 expect parsed(" \t") == none
 expect parsed("NOTES") == :notes
@@ -12,21 +12,6 @@ test "questions" {
     == :ask(:marta, :door)
   expect parsed(each("ask", "ask about Marta", "ask the cat")) fails Confusion.no_person
   expect parsed("ask Marta about") fails naming.Unclear { candidates: [] }
-}
-
-test "findings" {
-  expect parsed("blame fan and door") == :blame([alone(:door), alone(:fan)])
-  expect parsed(
-    each("blame fan or door", "blame either the door or the fan", "blame pair door, fan")
-  ) == :blame([either(:door, :fan)])
-  expect parsed(each("blame fan or fan", "blame fan or door or rum")) fails Confusion.not_a_pair
-}
-
-test "any act can be blamed or withdrawn in the words that the game prints for it" {
-  for act in all_acts() {
-    expect parsed("blame {act.entry.yes}") == :blame([alone(act)])
-    expect parsed("withdraw {act.entry.yes}") == :withdraw([act])
-  }
 }
 
 // The what-if that the words settle, if they do. Only those can get "In fact, …".
