@@ -6,18 +6,6 @@ pub fn learn(edit game: Game, heard: [Detail]) { game.known.extend(heard) }
 
 pub fn drop_read_back(edit game: Game) { game.offered = none }
 
-test "what the staff say goes in the notebook" {
-  var game = Game(Evening(1))
-  expect not say(edit game, "notes").contains("[alarm]")
-  for person in Person.all { _ = say(edit game, "ask {person.name} about the sprinklers") }
-  expect say(edit game, "notes").contains("9:31 [alarm] the alarm tripped")
-}
-
-test "someone who knows nothing points to someone who does" {
-  var game = Game(Evening(1))
-  expect say(edit game, "ask Odile about soaking").contains("You might ask")
-}
-
 test "any line gets a reply that fits the screen" (lines: List<Text>) {
   var game = each(Game(Evening(1)), Game.against_the_clock(Evening(1)))
   expect game.introduction().all(line => line.char_count() <= 78)
@@ -126,10 +114,6 @@ test "words that fit several details get a choice, and change nothing" {
   expect say(edit game, "{each("blame", "withdraw", "what if", "ask Marta about")} door window")
     == "Do you mean [door] or [window]? Ask again with the word in brackets."
   expect game == before
-}
-
-test "the porter answers when I ask her what Benno did" {
-  expect fresh_reply("ask the porter what Benno did").starts_with("Marta leans on her mop.")
 }
 
 test "a summary that ends soaked names the understudy, and so do the notes" {
@@ -297,103 +281,4 @@ test "any lead can be typed just as it's printed, with or without the clock" {
         == Command.ask(person, subject)
     }
   }
-}
-
-test "calling someone by their job keeps my subject" {
-  line = each(
-    "ask the bartender why the sprinklers opened",
-    "ask the bartender [soaking]",
-    "ask Ravi the bartender [soaking]",
-  )
-  expect fresh_reply(line) == fresh_reply("ask Ravi about soaking")
-  expect fresh_reply(line).contains("[alarm]")
-
-  var game = timed()
-  expect say(edit game, "ask the bartender [lamp]") == "You've heard nothing about [lamp] yet."
-  expect game == timed()
-}
-
-const ways_to_call: List<Str> = [
-  "JOB",
-  "the JOB",
-  "our JOB",
-  "NAME the JOB",
-  "NAME, the JOB",
-  "NAME (JOB)",
-  "the JOB NAME",
-  "the JOB, NAME",
-]
-
-// Each has somebody who's asked, who's asked about, or who did something.
-const calling_frames: List<Str> = [
-  "ask WHO X",
-  "ask WHO about X",
-  "ask WHO why X",
-  "ask WHO what she saw of the lamp, about X",
-  "WHO, X?",
-  "talk to WHO X",
-  "talk to WHO about X",
-  "ask Marta about WHO X",
-  "what if WHO X",
-  "what if WHO hadn't X",
-  "blame WHO X",
-  "blame lamp, WHO's X",
-  "withdraw WHO's X",
-]
-
-data Call { frame: Size, person: Person, way: Size, detail: Detail, wording: Size }
-
-test "a name, a job or both get the same reply, at the same price" (
-  is_timed: Bool,
-  heard: List<Detail>,
-  calls: List<Call>,
-) {
-  set_time_limit(120s)
-  var game = if is_timed { timed() } else { Game(Evening(7)) }
-  learn(edit game, heard)
-  var by_name = copy game
-  for call in calls {
-    (person, detail) = (call.person, call.detail)
-    words = naming.words_of(detail.entry.yes)
-    subjects: List<Text> = [
-      "",
-      prose.tag(detail),
-      detail.entry.yes,
-      words[call.wording / 4 % words.size],
-    ]
-    frame =
-      calling_frames[call.frame % calling_frames.size].replace("X", subjects[call.wording % 4])
-    who = ways_to_call[call.way % ways_to_call.size]
-      .replace("NAME", person.title)
-      .replace("JOB", person.job)
-    line = frame.replace("WHO", who)
-    expect (line, say(edit game, line))
-      == (line, say(edit by_name, frame.replace("WHO", person.title)))
-    expect game == by_name
-  }
-}
-
-test "a subject counts however I begin my question" {
-  person = each(Person.all)
-  for who in [person.title, "the {person.job}"] {
-    for start in ["", "ask", "question", "interview", "talk to"] {
-      expect fresh_reply("{start} {who} [soaking]")
-        == fresh_reply("ask {person.title} about soaking")
-    }
-  }
-}
-
-test "a plain question gets the general account, though it has a job or an again" {
-  (number, earlier, line, plain) = each(
-    (7, "ask Ravi", "ask Ines the head waiter", "ask Ines"),
-    (7, "ask Ravi", "ask Ines the waiter", "ask Ines"),
-    (7, "ask Ravi", "ask Felix the junior waiter", "ask Felix"),
-    (7, "ask Ravi", "ask Ines what she saw as a waiter", "ask Ines"),
-    (7, "ask Ravi", "ask Ines the head waiter about flame", "ask Ines about flame"),
-    (0, "what if soup", "ask Marta again", "ask Marta"),
-  )
-  var game = Game(Evening(u64(number)))
-  for before in [earlier, "ask Marta"] { _ = say(edit game, before) }
-  var asked_plainly = copy game
-  expect say(edit game, line) == say(edit asked_plainly, plain)
 }

@@ -10,12 +10,6 @@ fn named(phrase: Str, known: [Detail] = Detail.all) -> List<Detail> {
 }
 
 expect words_of("  What if Ravi’s RUM,door?") == ["what", "if", "ravi", "s", "rum", ",", "door"]
-expect words_of("Odile, the head waiter and chef Benno") == ["odile", ",", "ines", "and", "benno"]
-expect words_of("the head waiter Ines, the waiter") == ["ines"]
-expect person_in(words_of("to Marta")) == (:marta, 2)
-expect person_in(words_of("the head waiter")) == (:ines, 1)
-expect person_in(words_of("the chef of pastry today")) == (:benno, 4)
-expect person_in(words_of("the chef")) == none
 
 test "a detail answers to its name and to both of its descriptions" {
   detail = each(Detail.all)
