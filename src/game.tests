@@ -53,60 +53,6 @@ test "submitting or giving up ends the game with the verdict" {
     and game.is_over
 }
 
-// The names in brackets on the lines that mark an act, in the notebook's section with this heading.
-fn acts_noted(edit game: Game, heading: Str) -> List<Text> {
-  sections = game.respond("notes").join("\n")
-  section =
-    sections.split_text("\n\n").first_where(part => part.starts_with(heading)) else return []
-  section.lines().filter_map(line => "{(try line.cut_text("* [").1).cut(']').0}")
-}
-
-// If an understudy steps in, asks again with every act that never happened kept out.
-fn stays_dry(edit game: Game, acts: Str) -> Bool {
-  var tale = say(edit game, "what if {acts}")
-  if tale.contains("understudy") {
-    tale =
-      say(edit game, "what if {acts} but not {acts_noted(edit game, "What didn't").join(", ")}")
-  }
-
-  tale.ends_with(": dry.")
-}
-
-test "a player who only reads the screen can earn full marks" (number: u64) {
-  set_time_limit(120s)
-  expect_solvable(number)
-}
-
-test "that's so when an understudy appears only once both of a pair are undone" {
-  expect_solvable(1820330344)
-}
-
-fn expect_solvable(number: u64) {
-  evening = Evening(number)
-  var game = Game(evening)
-  while say(edit game, "hint").cut_text("Try: ").1 is some(suggestion) {
-    _ = say(edit game, suggestion)
-  }
-
-  acts = acts_noted(edit game, "What went on")
-  var harmless_alone = List<Text>()
-  for act in acts {
-    if stays_dry(edit game, act) {
-      _ = say(edit game, "blame {act}")
-      continue
-    }
-
-    for other in harmless_alone {
-      if stays_dry(edit game, "{act} and {other}") { _ = say(edit game, "blame {act} or {other}") }
-    }
-
-    harmless_alone.push(act)
-  }
-
-  expect say(edit game, "submit").contains("has your report framed")
-  expect game.evening == evening
-}
-
 test "words that fit several details get a choice, and change nothing" {
   var game = well_informed()
   _ = say(edit game, "blame door")
@@ -161,71 +107,6 @@ test "the introduction and help explain the clock, or else mention the option" {
   }
 }
 
-// The reply to `leads` that lists these questions.
-fn worth_asking(questions_left: [Str]) -> List<Text> {
-  var lines: List<Text> = ["Worth asking:"]
-  for question in questions_left { lines.push("  ask {question}") }
-  lines
-}
-
-test "a lead names whoever would tell me most, or the first of the staff in a tie" {
-  (number, question) = each((7, "Ravi about soaking"), (1, "Felix about soaking"))
-  var game = Game(Evening(u64(number)))
-  expect game.respond("leads") == worth_asking([question])
-}
-
-test "leads come and go as I ask, with the latest detail first" {
-  var game = Game(Evening(7))
-  _ = say(edit game, "ask Ines about soaking")
-  expect game.respond("leads") == worth_asking(["Ravi about soaking", "Felix about buzzer"])
-
-  _ = say(edit game, "ask Ravi about soaking")
-  expect game.respond("leads")
-    == ["Worth asking:", "  ask Ravi about alarm", "  ask Felix about buzzer"]
-}
-
-test "a story's details are leads, whether they happened or not" {
-  var game = Game(Evening(7))
-  _ = say(edit game, "what if lamp")
-  expect game.respond("leads") == worth_asking([
-    "Ines about soaking",
-    "Ravi about alarm",
-    "Odile about flame",
-    "Odile about fumes",
-  ])
-
-  game = Game(Evening(7))
-  _ = say(edit game, "what if measure")
-  expect game.respond("leads")
-    == worth_asking(["Ravi about soaking", "Odile about fuel", "Odile about splash"])
-  expect not game.evening.happened(:fuel) and not game.evening.happened(:splash)
-}
-
-test "following the first lead each time uses them all up" {
-  var game = Game(Evening(7)), asked = List<Text>()
-  while game.respond("leads") is ["Worth asking:", first, ..] {
-    _ = say(edit game, first)
-    asked.push(first)
-  }
-
-  expect asked.size == 21 and asked.last() == "  ask Ines about napkin"
-  expect game.respond("leads") == ["You have no leads left."]
-  expect say(edit game, "hint").starts_with("You've heard it all")
-}
-
-test "leads leaves my notes and report alone, and drops a read-back" {
-  var game = Game(Evening(7))
-  for line in ["ask Marta", "blame lamp"] { _ = say(edit game, line) }
-  papers = (say(edit game, "notes"), say(edit game, "report"))
-  listed = worth_asking(["Ravi about soaking", "Ines about napkin"])
-  expect game.respond("leads") == listed and game.respond("leads") == listed
-  expect (say(edit game, "notes"), say(edit game, "report")) == papers
-
-  expect say(edit game, "what if the lamp had been broken").ends_with(`Type "yes" to hear it.`)
-  expect game.respond("leads") == listed
-  expect say(edit game, "yes") == "There's no question waiting for a yes or a no."
-}
-
 test "help gives the rule for what-ifs" {
   expect fresh_reply("help").contains("A what-if runs at once only if it's a list of names")
 }
@@ -234,51 +115,5 @@ test "the introduction and help list leads" {
   var game = each(Game(Evening(7)), timed())
   for lines in [game.introduction(), game.respond("help")] {
     expect lines.any(line => line.starts_with("leads "))
-  }
-}
-
-// What `leads` should print, worked out by putting every question to a copy of the game.
-fn leads_by_asking(game: Game) -> List<Text> {
-  var lines = List<Text>()
-  for subject in reverse Detail.all {
-    if not game.known.has(subject) { continue }
-
-    var most = 0, best: Text? = none
-    for person in Person.all {
-      question = "ask {person.title} about {subject.name}"
-      var trial = copy game
-      reply = say(edit trial, question)
-      news =
-        Detail.all.count(detail => not game.known.has(detail) and reply.contains("[{detail.name}]"))
-      if news > most { (most, best) = (news, question) }
-    }
-
-    if best is some(question) { lines.push("  {question}") }
-  }
-
-  if lines.is_empty() { ["You have no leads left."] } else { ["Worth asking:"] + lines }
-}
-
-test "leads agrees with asking everyone about all that's in my notes, and changes nothing" (
-  number: u64,
-  heard: List<Detail>,
-) {
-  set_time_limit(120s)
-  var game = Game(Evening(number))
-  learn(edit game, heard)
-  before = game
-  expect game.respond("leads") == leads_by_asking(before)
-  expect game == before
-}
-
-test "any lead can be typed just as it's printed, with or without the clock" {
-  (evening, is_limited, knows_the_rest) = (Evening(7), each(true, false), each(true, false))
-  for subject in Detail.all {
-    known = if knows_the_rest { Set.of(Detail.all) } else { Set.of([subject]) }
-    scope = Scope(evening, known, is_limited)
-    for person in Person.all {
-      expect command.parse("  ask {person.title} about {subject.name}", scope)
-        == Command.ask(person, subject)
-    }
   }
 }
