@@ -101,6 +101,6 @@ test "a careful player earns full marks by 6:00 am" (number: u64) {
   expect_solved_in_time(number)
 }
 
-test "that's so on the slowest evenings that a search has found" {
+test "a careful player is in time on the slowest evenings that a search has found" {
   expect_solved_in_time(u64(each(19162, 140939, 29951, 89146, 156727)))
 }

@@ -41,7 +41,11 @@ test "a story tells all that one detail would have changed, and nothing false" {
   for detail in Detail.all { expect_faithful(evening, WhatIf { flipped: [detail] }) }
 }
 
-test "so does a story about several" (number: u64, flipped: List<Detail>, kept: List<Detail>) {
+test "a story tells all that several details would have changed, and nothing false" (
+  number: u64,
+  flipped: List<Detail>,
+  kept: List<Detail>,
+) {
   evening = Evening(number)
   for detail in Detail.all {
     expect_faithful(evening, WhatIf { flipped: [detail] + flipped, kept })
