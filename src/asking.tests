@@ -85,3 +85,7 @@ test "a job or an again that isn't an aside gets the best match" {
   expect parsed("ask the porter again about the sprinklers") == :ask(:marta, :soaking)
   expect parsed("ask Marta about it again") fails Unclear { candidates: [] }
 }
+
+test "a person's own name is no subject" {
+  expect fresh_reply("ask Ravi what Ravi did") == fresh_reply("ask Ravi")
+}

@@ -99,3 +99,11 @@ test "a run of spaces and tabs reads as one space" (pieces: List<(Size, Blank, L
 
   expect naming.words_of(spaced) == naming.words_of(plain)
 }
+
+test "a name in brackets that wouldn't count is refused, even where the rest was already so" {
+  var game = Game(Evening(7))
+  notes = game.respond("notes")
+  line = each("what if [heat lamp]", "what if the jug had been under the [heat] lamp")
+  expect say(edit game, line).starts_with("Each name in brackets is a separate detail.")
+  expect game.respond("notes") == notes
+}

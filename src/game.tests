@@ -1,4 +1,4 @@
-import ./helpers { say, well_informed }
+import ./helpers { rejoined, say, well_informed }
 
 // Puts details in the notes without asking anyone. Only this file's helpers can change a game other
 // than by playing it.
@@ -41,4 +41,24 @@ test "words that fit several details get a choice, and change nothing" {
   expect say(edit game, "{each("blame", "withdraw", "what if", "ask Marta about")} door window")
     == "Do you mean [door] or [window]? Ask again with the word in brackets."
   expect game == before
+}
+
+test "whatif, notebook, accuse and submit report do just what the usual words do" {
+  var game = Game(Evening(7)), usual = Game(Evening(7))
+  for (line, usual_line) in [
+    ("whatif lamp", "what if lamp"),
+    ("notebook", "notes"),
+    ("accuse lamp", "blame lamp"),
+  ] {
+    expect game.respond(line) == usual.respond(usual_line)
+  }
+
+  ending = game.respond("submit report")
+  expect ending == usual.respond("submit") and rejoined(ending).contains("You score 2 out of 10.")
+}
+
+test "exit ends the game without the answer" {
+  var game = Game(Evening(7))
+  expect game.respond("exit") == ["You leave the mystery of evening 7 for another day."]
+  expect game.is_over
 }

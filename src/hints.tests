@@ -3,6 +3,21 @@ import ./evening { Evening }
 import ./game { Game }
 import ./helpers { say }
 
+test "hints suggest questions, then what-ifs, and at last how to judge them" {
+  var game = Game(Evening(7)), hints = List<Text>()
+  loop {
+    hint = say(edit game, "hint")
+    hints.push(hint)
+    _ = say(edit game, hint.cut_text("Try: ").1 else break)
+  }
+
+  expect hints.size == 35
+  expect hints[0] == "There's more to hear. Try: ask Ravi about soaking"
+  expect hints[21] == "You've heard it all, so find out what mattered. Try: what if ladder"
+  expect hints[33].ends_with("Try: what if measure")
+  expect hints[34].starts_with("Where undoing an act left the banquet dry, blame it.")
+}
+
 // The names in brackets on the lines that mark an act, in the notebook's section with this heading.
 fn acts_noted(edit game: Game, heading: Str) -> List<Text> {
   sections = game.respond("notes").join("\n")

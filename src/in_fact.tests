@@ -36,3 +36,8 @@ test "being set straight adds one note, and leaves the report and the what-ifs a
     and added.contains("[door]")
   expect say(edit game, "report") == report and report.contains("[lamp]")
 }
+
+test "a sentence that has its detail's name in brackets gets the facts too" {
+  expect fresh_reply("what if the jug had been under the heat [lamp]")
+    == "In fact, Benno stood the dessert's jug under the heat lamp [lamp]. To suppose otherwise, ask: what if lamp"
+}

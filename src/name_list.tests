@@ -146,3 +146,16 @@ test "a stray word or mark before any name keeps a what-if from running at once"
   pieces.insert(place % pieces.size, "{strays[pick % strays.size]} ")
   expect not runs_at_once(pieces.join(""), full_scope(Evening(7)))
 }
+
+test "names that are joined by and/or are a list" {
+  expect fresh_reply("what if lamp and/or cloche") == fresh_reply("what if lamp and cloche")
+}
+
+test "a name in parentheses, or two with nothing between them, is read back as one detail" {
+  (question, guess) = each(
+    ("(lamp)", "Benno kept the dessert's jug away from the lamp [lamp]"),
+    ("kirsch splash", "Felix gave the dessert a long splash of kirsch for luck [splash]"),
+  )
+  expect fresh_reply("what if {question}")
+    == "Do you mean: what if {guess}? Type \"yes\" to hear it."
+}

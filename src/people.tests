@@ -1,3 +1,4 @@
+// A person may be called by name, by job or by both.
 import ./command { parse }
 import ./details { Detail }
 import ./evening { Evening }
@@ -8,7 +9,6 @@ import ./prose
 import ./scope { Scope }
 import ./staff { Person }
 
-// A person may be called by name, by job or by both.
 expect naming.words_of("Odile, the head waiter and chef Benno")
   == ["odile", ",", "ines", "and", "benno"]
 
@@ -107,5 +107,15 @@ test "a name, a job or both get the same reply, at the same price" (
     expect (line, say(edit game, line))
       == (line, say(edit by_name, frame.replace("WHO", person.title)))
     expect game == by_name
+  }
+}
+
+test "half of a job is nobody, unless a name or the other half comes with it" {
+  for line in ["ask the chef", "ask the waiter"] {
+    expect fresh_reply(line) == `Ask whom? Type "staff" to see who's here.`
+  }
+
+  for line in ["ask chef Benno", "ask the chef of pastry"] {
+    expect fresh_reply(line) == fresh_reply("ask Benno")
   }
 }

@@ -179,3 +179,17 @@ test "the report and the score on the screen agree with a plain model" (
 
   expect say(edit game, "give up").contains("You score {points_for(findings)} out of 10.")
 }
+
+test "a withdraw takes out only what's in the report, and an act needs its own doer" {
+  var game = Game(Evening(7))
+  _ = say(edit game, "ask Marta")
+  both = say(edit game, "blame both lamp and cloche")
+  expect game.report.findings == [alone(:lamp), alone(:cloche)]
+  expect say(edit game, "withdraw wine") == both and say(edit game, "withdraw rain") == both
+
+  one = say(edit game, "withdraw the pastry chef's lamp")
+  expect game.report.findings == [alone(:cloche)]
+  expect say(edit game, "blame the bartender's lamp")
+    == "Do you mean [lamp]? Ask again with the word in brackets."
+  expect say(edit game, "report") == one
+}
