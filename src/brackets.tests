@@ -4,9 +4,9 @@ import ./details { Detail }
 import ./evening { Evening }
 import ./game { Game }
 import ./helpers { alone, easily_lost_pairs, fresh_reply, full_scope, say }
-import ./naming
 import ./prose
 import ./scope { Scope }
+import ./tokenizer { words_of }
 
 test "a name in brackets isn't taken for part of another's description" {
   gap = each(" with ", " - ")
@@ -63,7 +63,7 @@ test "a name counts if it's put in brackets inside another detail's description"
   for detail in Detail.all {
     for happens in [true, false] {
       clause = prose.clause(evening, detail, happens)
-      words = naming.words_of(clause)
+      words = words_of(clause)
       for other in Detail.all.filter(each => each != detail and words.has(each.name)) {
         line = "{verb} {clause.replace(other.name, prose.tag(other))} {prose.tag(detail)}"
         expect (line, left_out(line, [detail, other], scope)) == (line, [])
@@ -97,7 +97,7 @@ test "a run of spaces and tabs reads as one space" (pieces: List<(Size, Blank, L
     }
   }
 
-  expect naming.words_of(spaced) == naming.words_of(plain)
+  expect words_of(spaced) == words_of(plain)
 }
 
 test "a name in brackets that wouldn't count is refused, even where the rest was already so" {

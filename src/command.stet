@@ -3,9 +3,11 @@ import ./causes { Cause }
 import ./details { Detail }
 import ./name_list
 import ./naming
+import ./people { with_names_for_jobs }
 import ./scope { Scope }
 import ./staff { Person }
 import ./story { WhatIf }
+import ./tokenizer { without_marks }
 import ./wording { Wish }
 
 pub type Command =
@@ -59,10 +61,10 @@ pub fn parse(line: Str, scope: Scope) -> Command? {
   claim if succeeds and result is some(:what_if(asked) | :guess(asked)) { is_within(asked, scope) }
   claim if fails AlreadySo(already) { scope.has(already.detail) }
 
-  tokens = naming.tokens_of(line)
-  verb_at = tokens.find_where(token => not naming.is_mark(token)) else return none
+  tokens = tokenizer.tokens_of(line)
+  verb_at = tokens.find_where(token => not tokenizer.is_mark(token)) else return none
   rest = tokens[verb_at + 1..]
-  words = naming.words_in(tokens)
+  words = with_names_for_jobs(without_marks(tokens))
   match words {
     ["yes" | "y"] => :yes
     ["no"] => :no
@@ -95,19 +97,18 @@ pub spec fn is_within(question: WhatIf, scope: Scope) -> Bool {
 // Reads "Marta", "Marta about the door" or just "Marta door".
 fn parse_question(words: [Text], scope: Scope) -> Command {
   about = words.find("about") else words.size
-  (person, start) = naming.person_in(words[..about]) else fail Confusion.no_person
+  addressee = people.addressee_in(words[..about]) else fail Confusion.no_person
   has_about = about < words.size
 
   // In "what Marta saw, about the door", the words around her name are no part of the subject.
-  before_about = if has_about and start > 1 { [] } else { words[start..about] }
-  said = naming.unless_only_again(before_about.filter(word => not person.is_called(word)))
-    + naming.unless_only_again(words[about..])
+  before_about = if has_about and not addressee.is_first_word { [] } else { addressee.rest[..] }
+  said = naming.unless_only_again(before_about) + naming.unless_only_again(words[about..])
   subject = subject_in(said, scope) catch naming.Unclear(unclear) {
-    if unclear.candidates.is_empty() and not has_about { return :interview(person) }
+    if unclear.candidates.is_empty() and not has_about { return :interview(addressee.person) }
     fail unclear
   }
 
-  :ask(person, subject)
+  :ask(addressee.person, subject)
 }
 
 fn subject_in(words: [Text], scope: Scope) -> Detail {
@@ -146,7 +147,7 @@ fn parse_what_if(opening: [Text], tokens: [Text], scope: Scope) -> Command {
   claim if succeeds and result is :what_if(asked) | :guess(asked) { is_within(asked, scope) }
   claim if fails AlreadySo(already) { scope.has(already.detail) }
 
-  if wording.only_asks_what_happens(naming.words_in(opening))
+  if wording.only_asks_what_happens(with_names_for_jobs(without_marks(opening)))
       and name_list.read(tokens) is some(question) {
     refuse_if_unfit(question, scope)
     return :what_if(question)
@@ -172,7 +173,8 @@ fn Wishes.are_settled(self) -> Bool {
 }
 
 fn wishes_in(opening: [Text], tokens: [Text], scope: Scope) -> Wishes {
-  (lead_in, words) = (naming.words_in(opening), naming.words_in(tokens))
+  (lead_in, words) =
+    (with_names_for_jobs(without_marks(opening)), with_names_for_jobs(without_marks(tokens)))
   but_at = tokens.find("but") else tokens.size
   to_change = wording.bracketed_in(opening + tokens[..but_at])
   to_keep = wording.bracketed_in(tokens[but_at..])
@@ -266,7 +268,7 @@ fn parse_blame(tokens: [Text], scope: Scope) -> Command {
     result is :blame(findings) and findings.all(causes.is_in_order)
   }
 
-  words = naming.words_in(tokens)
+  words = with_names_for_jobs(without_marks(tokens))
   if naming.denies_or_excepts(words) { fail Confusion.excused_in_blame }
   named = wording.acts_in(words, scope)
   refuse_left_out(wording.bracketed_in(tokens), named)
@@ -281,7 +283,7 @@ fn parse_blame(tokens: [Text], scope: Scope) -> Command {
 }
 
 fn parse_withdraw(tokens: [Text], scope: Scope) -> Command {
-  words = naming.words_in(tokens)
+  words = with_names_for_jobs(without_marks(tokens))
   if naming.denies_or_excepts(words) { fail Confusion.excused_in_withdraw }
   acts = wording.acts_in(words, scope)
   refuse_left_out(wording.bracketed_in(tokens), acts)

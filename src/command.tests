@@ -10,7 +10,7 @@ pub fn settled(question: Str, evening: Evening, known: [Detail] = Detail.all) ->
   scope = Scope(evening, Set.of(known))
   match parse("what if {question}", scope) {
     some(:what_if(asked)) => asked
-    some(:guess(asked)) => if wishes_in([], naming.tokens_of(question), scope).are_settled() {
+    some(:guess(asked)) => if wishes_in([], tokenizer.tokens_of(question), scope).are_settled() {
       asked
     } else {
       none

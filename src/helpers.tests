@@ -4,9 +4,9 @@ import ./command { Command }
 import ./details { Detail }
 import ./evening { Evening }
 import ./game { Game, learn }
-import ./naming
 import ./report { Report }
 import ./scope { Scope }
+import ./tokenizer { words_of }
 
 pub fn alone(act: Detail) -> Cause { :alone(act.fact()) }
 pub fn either(first: Detail, second: Detail) -> Cause { :either(first.fact(), second.fact()) }
@@ -35,7 +35,7 @@ pub fn full_scope(evening: Evening) -> Scope { Scope(evening, Set.of(Detail.all)
 // a partner.
 pub fn easily_lost_pairs(details: [Detail]) -> List<(Detail, Detail)> {
   details.flat_map(second => {
-    words = naming.words_of("{details[0].name} {second.entry.yes} {second.entry.no}")
+    words = words_of("{details[0].name} {second.entry.yes} {second.entry.no}")
     details.filter(first => first != second and words.has(first.name)).map(first => (first, second))
   })
 }

@@ -1,8 +1,8 @@
 // Reads a what-if that's only a list of names. No other kind is run without a read-back, so nothing
 // here matches descriptions, or looks at the evening.
 import ./details { Detail }
-import ./naming
 import ./story { WhatIf }
+import ./tokenizer
 
 // Reads "[bass] & the table, but not wave". Returns none for anything but such a list.
 pub fn read(tokens: [Text]) -> WhatIf? {
@@ -36,11 +36,12 @@ fn named_in(tokens: [Text]) -> List<Detail> {
 
 // A "?" at the end changes nothing, but a mark before a name might, as in "lamp and -cloche".
 fn without_closing_marks(tokens: [Text]) -> [Text] {
-  last = tokens.find_last_where(token => token == "]" or not naming.is_mark(token)) else return []
+  last =
+    tokens.find_last_where(token => token == "]" or not tokenizer.is_mark(token)) else return []
   tokens[..last + 1]
 }
 
-// `naming.tokens_of` has already put a comma between names in brackets.
+// `tokenizer.tokens_of` has already put a comma between names in brackets.
 fn are_joined_names(tokens: [Text]) -> Bool {
   said = tokens.filter(token => token != ",")
   pieces = tokens.split_where(token => token is "and" | "or" | ",")

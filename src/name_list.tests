@@ -4,6 +4,7 @@ import ./evening { Evening }
 import ./helpers { easily_lost_pairs, fresh_reply, full_scope, parsed }
 import ./prose
 import ./scope { Scope }
+import ./tokenizer { words_of }
 
 test "a single name is a list" {
   expect parsed(each("what if door", "What if the door?", "suppose [door]", "if the [door]."))
@@ -123,7 +124,7 @@ test "no word of a detail's own, beside its name, lets a what-if run at once" {
   for detail in Detail.all {
     clauses = [true, false].map(happens => prose.clause(evening, detail, happens))
     var wordings = copy clauses[..]
-    for word in Set.of(naming.words_of("no {clauses.join(" ")}")) {
+    for word in Set.of(words_of("no {clauses.join(" ")}")) {
       if word is "the" | "," { continue }
       wordings.append(["{word} {detail.name}", "{prose.tag(detail)} {word}"])
     }

@@ -1,107 +1,7 @@
-// Works out which person or detail the player means.
+// Works out which detail the player means.
 import ./details { Detail }
 import ./scope { Scope }
-import ./staff { Person }
-
-const marks = ascii_set_where(c => not (c.is_letter() or c.is_digit() or c == ','))
-
-// Signs that come between two names, and what each stands for.
-const joiners: List<(Str, Str)> = [
-  ("&", "and"),
-  ("+", "and"),
-  ("/", "or"),
-  (";", ","),
-  ("] [", "] , ["),
-  ("][", "] , ["),
-  ("] the [", "] , the ["),
-]
-
-const outer_marks = ascii_set(" \t&+/;")
-
-// Splits a line into lower-case words and single marks, such as brackets. A comma counts as a word,
-// and so does what each of `joiners` stands for.
-pub fn tokens_of(line: Str) -> List<Text> {
-  var plain = line.trim_chars(outer_marks).lower_ascii().replace("’", "'").words().list().join(" ")
-  for (sign, meaning) in joiners { plain = plain.replace(sign, " {meaning} ") }
-
-  var tokens = List<Text>(), start = 0
-  for at, byte in plain.bytes {
-    if byte != ',' and not marks.has(byte) { continue }
-    if start < at { tokens.push(plain[start..at]) }
-    if byte != ' ' { tokens.push(plain[at..at + 1]) }
-    start = at + 1
-  }
-
-  if start < plain.size { tokens.push(plain[start..]) }
-  tokens
-}
-
-pub fn is_mark(token: Str) -> Bool { token.size == 1 and marks.has(token[0]) }
-
-// The words among the tokens. Everyone goes by their name here, so that nothing that reads these
-// can treat "the porter" or "Marta the porter" differently from "Marta".
-pub fn words_in(tokens: [Text]) -> List<Text> {
-  var typed = tokens.filter(token => not is_mark(token))
-  if not typed.any(word => job_words.has(word)) { return typed }
-
-  var words = List<Text>(), at = 0
-  while at < typed.size {
-    if calls.first_where(each => typed[at..].first_items(each.words.size) == each.words)
-        is some(call) {
-      // The name is read again, since more of the job may follow it.
-      at += call.words.size - 1
-      typed[at] = call.person.name
-    } else {
-      words.push(typed[at])
-      at += 1
-    }
-  }
-
-  words
-}
-
-pub fn words_of(line: Str) -> List<Text> { words_in(tokens_of(line)) }
-
-// A way to call someone that has their job in it.
-data Call { person: Person, words: List<Text> }
-
-// The longest come first. Beside a name, "chef" or "waiter" is enough.
-const calls: List<Call> = Person.all
-  .flat_map(person => {
-    (name, job, trade) = (person.name, person.job, person.job.cut(' ').1 else person.job)
-    ["", "the", "a", "our", "my"]
-      .flat_map(the => [
-        "{the} {job}",
-        "{the} {job} {name}",
-        "{the} {job} , {name}",
-        "{the} {trade} {name}",
-        "{name} {the} {job}",
-        "{name} , {the} {job}",
-        "{name} {the} {trade}",
-        "{name} , {the} {trade}",
-      ])
-      .map(call => Call { person, words: call.words().map(word => "{word}") })
-  })
-  .sorted_by(call => -call.words.size)
-
-const job_words: Set<Text> =
-  Set.of(Person.all.flat_map(person => person.job.words().map(word => "{word}")))
-
-// Finds the first member of staff who's mentioned, by name or by the words of their job in any
-// order, and how many words that took.
-pub fn person_in(words: [Text]) -> (Person, Size)? {
-  var seen = Set<Text>()
-  for at, word in words {
-    seen.add(word)
-    found = Person.all.first_where(person => {
-      person.name == word or person.job.words().all(part => seen.has(part))
-    })
-
-    if found is some(person) { return (person, at + 1) }
-  }
-
-  none
-}
+import ./tokenizer { words_of }
 
 // By itself, "again" repeats a question, and isn't about the soup that "had to be made again".
 pub fn unless_only_again(words: [Text]) -> List<Text> {

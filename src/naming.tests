@@ -9,8 +9,6 @@ fn named(phrase: Str, known: [Detail] = Detail.all) -> List<Detail> {
   Detail.all.filter(detail => guesses.has(detail))
 }
 
-expect words_of("  What if Ravi’s RUM,door?") == ["what", "if", "ravi", "s", "rum", ",", "door"]
-
 test "a detail answers to its name and to both of its descriptions" {
   detail = each(Detail.all)
   expect named(detail.name, []) == [detail]

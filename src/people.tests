@@ -4,19 +4,25 @@ import ./details { Detail }
 import ./evening { Evening }
 import ./game { Game, learn }
 import ./helpers { fresh_reply, say, timed }
-import ./naming
 import ./prose
 import ./scope { Scope }
-import ./staff { Person }
 
-expect naming.words_of("Odile, the head waiter and chef Benno")
-  == ["odile", ",", "ines", "and", "benno"]
+fn by_name(line: Str) -> List<Text> { with_names_for_jobs(words_of(line)) }
 
-expect naming.words_of("the head waiter Ines, the waiter") == ["ines"]
-expect naming.person_in(naming.words_of("to Marta")) == (:marta, 2)
-expect naming.person_in(naming.words_of("the head waiter")) == (:ines, 1)
-expect naming.person_in(naming.words_of("the chef of pastry today")) == (:benno, 4)
-expect naming.person_in(naming.words_of("the chef")) == none
+expect by_name("Odile, the head waiter and chef Benno") == ["odile", ",", "ines", "and", "benno"]
+
+expect by_name("the head waiter Ines, the waiter") == ["ines"]
+expect person_in(by_name("to Marta")) == (:marta, 2)
+expect person_in(by_name("the head waiter")) == (:ines, 1)
+expect person_in(by_name("the chef of pastry today")) == (:benno, 4)
+expect person_in(by_name("the chef")) == none
+
+// Typed words are matched against the descriptions once their jobs have become names.
+test "no description has a job in it" {
+  for description in Detail.all.flat_map(detail => [detail.entry.yes, detail.entry.no]) {
+    expect by_name(description) == words_of(description)
+  }
+}
 
 test "whoever is mentioned first is the one who's asked" {
   evening = Evening(7)
@@ -88,10 +94,10 @@ test "a name, a job or both get the same reply, at the same price" (
   set_time_limit(120s)
   var game = if is_timed { timed() } else { Game(Evening(7)) }
   learn(edit game, heard)
-  var by_name = copy game
+  var named = copy game
   for call in calls {
     (person, detail) = (call.person, call.detail)
-    words = naming.words_of(detail.entry.yes)
+    words = words_of(detail.entry.yes)
     subjects: List<Text> = [
       "",
       prose.tag(detail),
@@ -105,8 +111,8 @@ test "a name, a job or both get the same reply, at the same price" (
       .replace("JOB", person.job)
     line = frame.replace("WHO", who)
     expect (line, say(edit game, line))
-      == (line, say(edit by_name, frame.replace("WHO", person.title)))
-    expect game == by_name
+      == (line, say(edit named, frame.replace("WHO", person.title)))
+    expect game == named
   }
 }
 

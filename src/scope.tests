@@ -2,8 +2,8 @@
 import ./countdown { Countdown }
 import ./game { Game, drop_read_back, learn }
 import ./helpers { say, timed }
-import ./naming
 import ./prose
+import ./tokenizer { words_of }
 
 test "against the clock, a question about what I haven't heard of is refused for free" {
   (line, name) = each(
@@ -142,7 +142,7 @@ const probe_frames: List<Str> = [
 ]
 
 fn Probe.line(self) -> Text {
-  words = naming.words_of("{@detail.entry.yes} {@detail.entry.no}")
+  words = words_of("{@detail.entry.yes} {@detail.entry.no}")
   wordings: List<Text> = [
     @detail.name,
     @detail.entry.yes,

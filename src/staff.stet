@@ -9,9 +9,6 @@ pub table Person | title: Str | job: Str {
   marta          | "Marta"    | "porter"
 }
 
-// Whether the word is the person's name, or part of their job.
-pub fn Person.is_called(self, word: Str) -> Bool { word == @name or @job.words().has(word) }
-
 pub type Place = kitchen | bar | dining_room | lobby
 
 // Who might see what happens in a place.

@@ -1,8 +1,9 @@
 // Tells what the words of a what-if, a blame or a withdraw settle from what's only a guess at them.
 import ./details { Detail }
-import ./naming { Unclear, denials, words_of }
+import ./naming { Unclear, denials }
 import ./scope { Scope }
 import ./staff { Person }
+import ./tokenizer { words_of }
 
 // What one phrase asks of a detail. Unless the words settle both the detail and its way, `happens`
 // is none, and the detail is a best guess.

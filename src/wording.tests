@@ -129,7 +129,7 @@ test "a word that isn't the detail's own leaves a what-if unsettled" {
   stray = each("watered", "almost", "on", "off", "up", "down", "out", "onions", "Odile", "Felix")
   for detail in Detail.all {
     (yes, no) = (prose.clause(evening, detail, true), prose.clause(evening, detail, false))
-    if naming.words_of("{yes} {no}").has(stray.lower_ascii()) { continue }
+    if words_of("{yes} {no}").has(stray.lower_ascii()) { continue }
     for wording in ["the {detail.name} had been", yes, no] {
       expect (wording, settled_changes("{wording} {stray}", evening)) == (wording, [])
     }
@@ -139,7 +139,7 @@ test "a word that isn't the detail's own leaves a what-if unsettled" {
 test "a word from one detail's descriptions never changes another that they mention" {
   evening = Evening(7)
   for detail in Detail.all {
-    words = Set.of(naming.words_of("{detail.entry.yes} {detail.entry.no}"))
+    words = Set.of(words_of("{detail.entry.yes} {detail.entry.no}"))
     for other in Detail.all.filter(each => each != detail and words.has(each.name)) {
       for word in words {
         is_shared = "{other.name} {other.entry.yes} {other.entry.no}".contains(word.first_bytes(4))
@@ -264,7 +264,7 @@ test "a denial of something else never reverses a question" {
   ]
   for detail in Detail.all {
     doer = evening.doer(detail)?.title else "it"
-    for word in Set.of(naming.words_of("{detail.entry.yes} {detail.entry.no}")) {
+    for word in Set.of(words_of("{detail.entry.yes} {detail.entry.no}")) {
       if word.size <= 3 or grammar.words().has(word) { continue }
       way = way_taken("the {detail.name} had been {word}", detail, evening) else continue
       for frame in frames {
@@ -287,7 +287,7 @@ test "an act that shares a denial with another phrase is never taken to happen" 
   )
   for act in all_acts().filter(detail => detail != :door) {
     doer = evening.doer(act) else panic("an act has a doer")
-    words = naming.words_of(act.entry.yes)
+    words = words_of(act.entry.yes)
     var phrases: List<Text> = [act.name, act.entry.yes, prose.clause(evening, act, true)]
     if frame.ends_with("X") { phrases.push("had {act.entry.yes}") }
     for word in [words[0], words[words.size - 1]] {
