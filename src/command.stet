@@ -1,6 +1,7 @@
 // Reads a line that the player typed.
 import ./causes { Cause }
 import ./details { Detail }
+import ./excuses
 import ./name_list
 import ./naming
 import ./people { with_names_for_jobs }
@@ -269,7 +270,7 @@ fn parse_blame(tokens: [Text], scope: Scope) -> Command {
   }
 
   words = with_names_for_jobs(without_marks(tokens))
-  if naming.denies_or_excepts(words) { fail Confusion.excused_in_blame }
+  if excuses.denies_or_excepts(words) { fail Confusion.excused_in_blame }
   named = wording.acts_in(words, scope)
   refuse_left_out(wording.bracketed_in(tokens), named)
 
@@ -284,7 +285,7 @@ fn parse_blame(tokens: [Text], scope: Scope) -> Command {
 
 fn parse_withdraw(tokens: [Text], scope: Scope) -> Command {
   words = with_names_for_jobs(without_marks(tokens))
-  if naming.denies_or_excepts(words) { fail Confusion.excused_in_withdraw }
+  if excuses.denies_or_excepts(words) { fail Confusion.excused_in_withdraw }
   acts = wording.acts_in(words, scope)
   refuse_left_out(wording.bracketed_in(tokens), acts)
   :withdraw(acts)

@@ -16,7 +16,7 @@ test "an act that I excuse is neither blamed nor withdrawn" {
 }
 
 // Ways to pick out act A, and to let act B off.
-const excuses: List<Str> = [
+const ways_to_excuse: List<Str> = [
   "A, not B",
   "A and not the B",
   "not B, A",
@@ -48,7 +48,7 @@ test "however I excuse an act, the report stays as it was" (by_name: Bool, picks
   wording = if by_name { "{excused.name}" } else { excused.entry.yes }
   for verb in ["blame", "withdraw"] {
     report = game.report.findings
-    for excuse in excuses {
+    for excuse in ways_to_excuse {
       line = "{verb} {excuse.replace("A", chosen.name).replace("B", wording)}"
       _ = say(edit game, line)
       expect (line, game.report.findings) == (line, report)

@@ -1,6 +1,9 @@
 // Tells what the words of a what-if, a blame or a withdraw settle from what's only a guess at them.
 import ./details { Detail }
-import ./naming { Unclear, denials }
+import ./english {
+  auxiliaries, clause_words, denials, has_denial, meaningful_roots, particles, pronouns, root,
+}
+import ./naming { Unclear }
 import ./scope { Scope }
 import ./staff { Person }
 import ./tokenizer { words_of }
@@ -110,17 +113,19 @@ pub fn bracketed_in(tokens: [Text]) -> List<Detail> {
 // An act that's out of scope has no doer, but "Benno covering the dessert" still describes it.
 fn without_stray_doer(phrase: [Text], scope: Scope) -> List<Text> {
   rest = phrase.filter(word => Person.from_name(word) is none)
-  is_stray = owners(roots_of(phrase), scope).is_empty() and owners(roots_of(rest), scope).size == 1
+  is_stray = owners(meaningful_roots(phrase), scope).is_empty()
+    and owners(meaningful_roots(rest), scope).size == 1
   if is_stray { rest } else { phrase }
 }
 
 // Whether the words between "what" and "if" suppose nothing themselves, as in "would have
 // happened".
 pub fn only_asks_what_happens(words: [Text]) -> Bool {
-  not has_denial(words) and asking_words.has_all(roots_of(words))
+  not has_denial(words) and asking_words.has_all(meaningful_roots(words))
 }
 
-const asking_words: Set<Text> = roots_of(words_of("banquet change different happen then will"))
+const asking_words: Set<Text> =
+  meaningful_roots(words_of("banquet change different happen then will"))
 
 // A comma in a sentence also begins a phrase, if the words around it belong to different details.
 fn phrases_in(words: [Text], scope: Scope) -> List<[Text]> {
@@ -128,9 +133,9 @@ fn phrases_in(words: [Text], scope: Scope) -> List<[Text]> {
   for phrase in naming.phrases_in(words) {
     pieces = phrase.split_where(word => word == ",").filter(piece => not piece.is_empty())
     is_list = pieces.size > 1
-      and owners(roots_of(phrase), scope).is_empty()
+      and owners(meaningful_roots(phrase), scope).is_empty()
       and pieces.all(piece => {
-        roots = roots_of(piece)
+        roots = meaningful_roots(piece)
         roots.any(word => names.has(word)) or owners(roots, scope).size == 1
       })
 
@@ -203,13 +208,11 @@ const descriptions: Set<Text> = Set.of(Detail.all.flat_map(detail => {
 
 fn is_article(word: Str) -> Bool { word is "the" | "a" | "an" }
 
-fn has_denial(words: [Text]) -> Bool { words.any(word => denials.has(word)) }
-
 // The detail that a phrase is about, which is only a best guess unless the words settle it.
 data Mention { detail: Detail, is_settled: Bool }
 
 fn identify(phrase: [Text], scope: Scope, is_whole: Bool) -> Mention {
-  roots = roots_of(phrase)
+  roots = meaningful_roots(phrase)
   if roots.keys() is [only] and names.get(only) is some(detail) {
     return Mention { detail, is_settled: true }
   }
@@ -231,7 +234,7 @@ fn identify(phrase: [Text], scope: Scope, is_whole: Bool) -> Mention {
 // Whether commas set another detail's name apart, as in "kirsch, the long splash".
 fn lists_another(phrase: [Text], detail: Detail) -> Bool {
   phrase.split_where(word => word == ",").any(piece => {
-    roots_of(piece).keys().filter(word => Person.from_name(word) is none) is [only]
+    meaningful_roots(piece).keys().filter(word => Person.from_name(word) is none) is [only]
       and names.get(only) is some(other)
       and other != detail
   })
@@ -259,7 +262,7 @@ fn way_of(phrase: [Text], detail: Detail) -> Bool? {
   }
 
   // Whether the alarm is cancelled doesn't say whether it trips.
-  if detail is :alarm and roots_of(phrase).has("cancel") and not is_description(phrase) {
+  if detail is :alarm and meaningful_roots(phrase).has("cancel") and not is_description(phrase) {
     return none
   }
 
@@ -267,7 +270,7 @@ fn way_of(phrase: [Text], detail: Detail) -> Bool? {
   if is_by_name and not name_means_happening(phrase, detail) { return none }
 
   skips_particles =
-    particle_partner(detail) is some(partner) and not roots_of(phrase).has(root(partner))
+    particle_partner(detail) is some(partner) and not meaningful_roots(phrase).has(root(partner))
   var ways = Set<Bool>(), is_denial_read = denial_count == 0
   for term in terms_of(phrase) {
     leaning = if is_by_name { 1 } else { leanings[detail.fact()].get(term.root) else continue }
@@ -296,14 +299,14 @@ fn before_comma(words: [Text]) -> [Text] { words[..words.find(",") else words.si
 
 // Whether the phrase has just the detail's name, or a fuller form of it, as in "no silver cloche".
 fn is_just_its_name(phrase: [Text], detail: Detail) -> Bool {
-  roots = roots_of(phrase).keys()
+  roots = meaningful_roots(phrase).keys()
   if roots.last() != root(detail.name) { return false }
 
   others = roots[..roots.size - 1]
   others.is_empty()
     or (others.all(word => leanings[detail.fact()].get(word) == 0)
       and phrase[..phrase.size - roots.size] is [.., "no" | "a" | "an" | "any"]
-      and roots_of(phrase.last_items(roots.size)).size == roots.size)
+      and meaningful_roots(phrase.last_items(roots.size)).size == roots.size)
 }
 
 // In "it had rained" or "no lamp", the name alone stands for the detail's happening.
@@ -320,7 +323,7 @@ fn name_means_happening(phrase: [Text], detail: Detail) -> Bool {
 }
 
 // These say nothing without the words that follow them. A door can be left open, or left shut.
-const vague_words: Set<Text> = roots_of(
+const vague_words: Set<Text> = meaningful_roots(
   words_of("cancel held hung laid left let made out put served stayed stopped turned used")
 )
 
@@ -372,61 +375,9 @@ fn terms_of(words: [Text]) -> List<Term> {
     if end < words.size and words[end] is not "," | "without" | "instead" | "than" { continue }
     clause = words[start..end]
     is_denied = has_denial(clause)
-    terms.append(roots_of(clause).map(word => Term { root: word, is_denied }))
+    terms.append(meaningful_roots(clause).map(word => Term { root: word, is_denied }))
     start = end
   }
 
   terms
-}
-
-const auxiliaries: Set<Text> = Set.of(words_of("""
-  are aren arent could couldn couldnt d did didn didnt does doesn doesnt don dont had hadn hadnt has
-  hasn hasnt haven havent is isn isnt was wasn wasnt were weren werent would wouldn wouldnt
-  """))
-
-const pronouns: Set<Text> =
-  Set.of(words_of("anybody anyone he i it she somebody someone there they we you"))
-
-const clause_words: Set<Text> =
-  auxiliaries.union(pronouns).union(Set.of(words_of("be been do have ve")))
-
-// Unlike the filler that a guess skips, these can't tell one detail or one way from another.
-const small_words: Set<Text> = clause_words.union(Set.of(words_of("""
-  , a about an any anything as at being by ever for from her him his in into its just my of only our s
-  so some than that the their them these this those to with
-  """)))
-
-const particles: Set<Text> = Set.of(words_of("on off up down"))
-
-// The roots of the words that carry meaning, apart from denials.
-fn roots_of(words: [Text]) -> Set<Text> {
-  var roots = Set<Text>()
-  for index, word in words {
-    is_no_one = word == "one" and words[..index] is [.., "no"]
-    if not (small_words.has(word) or denials.has(word) or is_no_one) { roots.add(root(word)) }
-  }
-
-  roots
-}
-
-// A word without its ending. This goes further than `naming.stem`, to match "rainy" with "rain".
-fn root(word: Str) -> Text {
-  if Person.from_name(word) is not none { return word }
-  stem = match word {
-    "used" | "using" => return "use"
-    "tied" | "tying" => return "tie"
-    "dine" | "dined" | "dining" => return "dine"
-    "lying" => return "lie"
-    "goes" | "going" => return "go"
-    else => naming.stem(word)
-  }
-
-  for ending in ["ily", "ly", "y", "ier", "i", "en", "est", "er", "é"] {
-    rest = stem.strip_suffix(ending) else continue
-
-    // A crater isn't a crate, and dinner isn't a din.
-    if rest.size >= 3 and stem is not "crater" | "diner" | "dinner" { return naming.stem(rest) }
-  }
-
-  stem
 }

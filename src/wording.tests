@@ -5,20 +5,6 @@ import ./helpers { all_acts, full_scope, parsed }
 import ./prose
 import ./story { WhatIf }
 
-test "a word's ending makes no difference" {
-  forms = each(
-    "rain rains rained raining rainy rainier",
-    "tidy tidies tidied tidying",
-    "prop props propped propping",
-    "use uses used using",
-    "take takes taken taking",
-    "generous generously",
-    "wide wider widest",
-    "flambé flambe",
-  )
-  expect roots_of(words_of(forms)).size == 1
-}
-
 // No two names have the same root.
 expect names.size == Detail.all.size
 
