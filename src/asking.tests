@@ -4,7 +4,7 @@ import ./details { Detail }
 import ./evening { Evening }
 import ./game { Game }
 import ./helpers { fresh_reply, parsed, say }
-import ./naming { Unclear }
+import ./guessing { Unclear }
 import ./scope { Scope }
 import ./staff { Person }
 

@@ -4,7 +4,7 @@ import ./details { Detail }
 import ./evening { Evening }
 import ./game { Game, nothing_waiting }
 import ./helpers { fresh_reply, full_scope, parsed, say }
-import ./naming { Unclear }
+import ./guessing { Unclear }
 import ./story { WhatIf }
 
 test "a but not needs different details on its two sides" {

@@ -3,13 +3,13 @@ import ./causes { Cause }
 import ./details { Detail }
 import ./excuses
 import ./name_list
-import ./naming
+import ./guessing
 import ./people { with_names_for_jobs }
 import ./scope { Scope }
 import ./staff { Person }
 import ./story { WhatIf }
 import ./tokenizer { without_marks }
-import ./wording { Wish }
+import ./settling { Wish }
 
 pub type Command =
   | interview(Person)
@@ -34,7 +34,7 @@ pub type Command =
 // A what-if asks for a detail to go the way that it really went. Flipping it would do the opposite.
 pub data AlreadySo { detail: Detail }
 
-// A line can also fail with that, with `naming.Unclear` or with `scope.Unheard`.
+// A line can also fail with that, with `guessing.Unclear` or with `scope.Unheard`.
 pub table Confusion   | advice: Str {
   unknown_command     | "That isn't something you can do here. Type \"help\" to see what is."
   no_person           | "Ask whom? Type \"staff\" to see who's here."
@@ -103,8 +103,8 @@ fn parse_question(words: [Text], scope: Scope) -> Command {
 
   // In "what Marta saw, about the door", the words around her name are no part of the subject.
   before_about = if has_about and not addressee.is_first_word { [] } else { addressee.rest[..] }
-  said = naming.unless_only_again(before_about) + naming.unless_only_again(words[about..])
-  subject = subject_in(said, scope) catch naming.Unclear(unclear) {
+  said = guessing.unless_only_again(before_about) + guessing.unless_only_again(words[about..])
+  subject = subject_in(said, scope) catch guessing.Unclear(unclear) {
     if unclear.candidates.is_empty() and not has_about { return :interview(addressee.person) }
     fail unclear
   }
@@ -114,7 +114,7 @@ fn parse_question(words: [Text], scope: Scope) -> Command {
 
 fn subject_in(words: [Text], scope: Scope) -> Detail {
   refuse_unheard([words], scope)
-  subject = naming.detail_in(words, scope)
+  subject = guessing.best_match(words, scope)
   scope.admit([subject])
   subject
 }
@@ -122,7 +122,7 @@ fn subject_in(words: [Text], scope: Scope) -> Detail {
 // This comes before any other fault in a question, and sees names that its reading would pass over.
 fn refuse_unheard(parts: [[Text]], scope: Scope, bracketed: [Detail] = []) {
   if scope.is_limited {
-    scope.admit(parts.flat_map(part => wording.details_in(part, scope)) + bracketed)
+    scope.admit(parts.flat_map(part => settling.all_mentioned_in(part, scope)) + bracketed)
   }
 }
 
@@ -148,7 +148,7 @@ fn parse_what_if(opening: [Text], tokens: [Text], scope: Scope) -> Command {
   claim if succeeds and result is :what_if(asked) | :guess(asked) { is_within(asked, scope) }
   claim if fails AlreadySo(already) { scope.has(already.detail) }
 
-  if wording.only_asks_what_happens(with_names_for_jobs(without_marks(opening)))
+  if settling.only_asks_what_happens(with_names_for_jobs(without_marks(opening)))
       and name_list.read(tokens) is some(question) {
     refuse_if_unfit(question, scope)
     return :what_if(question)
@@ -177,8 +177,8 @@ fn wishes_in(opening: [Text], tokens: [Text], scope: Scope) -> Wishes {
   (lead_in, words) =
     (with_names_for_jobs(without_marks(opening)), with_names_for_jobs(without_marks(tokens)))
   but_at = tokens.find("but") else tokens.size
-  to_change = wording.bracketed_in(opening + tokens[..but_at])
-  to_keep = wording.bracketed_in(tokens[but_at..])
+  to_change = settling.bracketed_in(opening + tokens[..but_at])
+  to_keep = settling.bracketed_in(tokens[but_at..])
   refuse_unheard([lead_in, words], scope, to_change + to_keep)
 
   parts = words.split_where(word => word == "but")
@@ -187,12 +187,12 @@ fn wishes_in(opening: [Text], tokens: [Text], scope: Scope) -> Wishes {
   // In "rum but not splash and door but not fan", nothing says which side the door is on.
   if count_but_nots(lead_in) + count_but_nots(words) > 1 { fail Confusion.second_but_not }
 
-  var changes = wording.changes_in(parts[0], scope)
-  if not wording.only_asks_what_happens(lead_in) {
+  var changes = settling.changes_in(parts[0], scope)
+  if not settling.only_asks_what_happens(lead_in) {
     for edit change in changes { change.happens = none }
   }
 
-  keeps = parts[1..].flat_map(part => wording.keeps_in(part[1..], scope))
+  keeps = parts[1..].flat_map(part => settling.keeps_in(part[1..], scope))
   refuse_left_out(to_change, details_of(changes))
   refuse_left_out(to_keep, details_of(keeps))
   Wishes { changes, keeps }
@@ -271,8 +271,8 @@ fn parse_blame(tokens: [Text], scope: Scope) -> Command {
 
   words = with_names_for_jobs(without_marks(tokens))
   if excuses.denies_or_excepts(words) { fail Confusion.excused_in_blame }
-  named = wording.acts_in(words, scope)
-  refuse_left_out(wording.bracketed_in(tokens), named)
+  named = settling.acts_in(words, scope)
+  refuse_left_out(settling.bracketed_in(tokens), named)
 
   acts = named.map(act => act.fact())
   if not words.any(word => word is "or" | "either" | "pair") {
@@ -286,7 +286,7 @@ fn parse_blame(tokens: [Text], scope: Scope) -> Command {
 fn parse_withdraw(tokens: [Text], scope: Scope) -> Command {
   words = with_names_for_jobs(without_marks(tokens))
   if excuses.denies_or_excepts(words) { fail Confusion.excused_in_withdraw }
-  acts = wording.acts_in(words, scope)
-  refuse_left_out(wording.bracketed_in(tokens), acts)
+  acts = settling.acts_in(words, scope)
+  refuse_left_out(settling.bracketed_in(tokens), acts)
   :withdraw(acts)
 }

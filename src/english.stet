@@ -1,8 +1,8 @@
 // The little English that the game knows: its words of grammar, and how to drop a word's ending.
 //
-// Words are compared in two ways. A guess counts how many `keywords_of` a phrase a detail has, so
-// it can skip a word that it's unsure of. To settle a detail, all of a phrase's `meaningful_roots`
-// have to be that detail's, so fewer words are skipped, and more endings are dropped.
+// Words are compared in two ways. A guess only counts shared keywords, so it can skip any common
+// word. To settle a detail, every one of a phrase's meaningful roots has to be that detail's. So
+// words such as "off" are kept, and more endings are dropped.
 import ./staff { Person }
 import ./tokenizer { words_of }
 

@@ -6,7 +6,7 @@ import ./denouement
 import ./details { Detail }
 import ./evening { Evening, is_real_act }
 import ./interview
-import ./naming { Unclear }
+import ./guessing { Unclear }
 import ./prose { headed, paragraph, sections }
 import ./report { Report }
 import ./scope { Scope, Unheard }

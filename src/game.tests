@@ -34,15 +34,6 @@ test "submitting or giving up ends the game with the verdict" {
     and game.is_over
 }
 
-test "words that fit several details get a choice, and change nothing" {
-  var game = well_informed()
-  _ = say(edit game, "blame door")
-  before = game
-  expect say(edit game, "{each("blame", "withdraw", "what if", "ask Marta about")} door window")
-    == "Do you mean [door] or [window]? Ask again with the word in brackets."
-  expect game == before
-}
-
 test "whatif, notebook, accuse and submit report do just what the usual words do" {
   var game = Game(Evening(7)), usual = Game(Evening(7))
   for (line, usual_line) in [

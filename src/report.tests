@@ -6,7 +6,7 @@ import ./game { Game, learn }
 import ./helpers {
   all_acts, alone, easily_lost_pairs, either, full_scope, parsed, say, well_informed,
 }
-import ./naming { Unclear }
+import ./guessing { Unclear }
 import ./prose
 
 test "a blame gives a finding for each act, or one for a pair" {

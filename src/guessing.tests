@@ -1,9 +1,10 @@
 import ./evening { Evening }
+import ./helpers { say, well_informed }
 
 fn named(phrase: Str, known: [Detail] = Detail.all) -> List<Detail> {
   (words, evening) = (words_of(phrase), Evening(1))
-  guesses = phrases_in(words).map(part => {
-    detail_in(part, Scope(evening, Set.of(known)), is_whole: part.size == words.size)
+  guesses = split_at_and_or(words).map(part => {
+    best_match(part, Scope(evening, Set.of(known)), is_whole: part.size == words.size)
   })
 
   Detail.all.filter(detail => guesses.has(detail))
@@ -45,4 +46,13 @@ test "a stray word never names a detail" {
   expect named("the door was shut and locked") fails Unclear { candidates: [:kirsch] }
   expect named("Odile had sung an aria", [:sauce]) fails Unclear { candidates: [:sauce] }
   expect named("the onions") == [:door]
+}
+
+test "words that fit several details get a choice, and change nothing" {
+  var game = well_informed()
+  _ = say(edit game, "blame door")
+  before = game
+  expect say(edit game, "{each("blame", "withdraw", "what if", "ask Marta about")} door window")
+    == "Do you mean [door] or [window]? Ask again with the word in brackets."
+  expect game == before
 }

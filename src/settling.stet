@@ -1,9 +1,14 @@
-// Tells what the words of a what-if, a blame or a withdraw settle from what's only a guess at them.
+// Reads the words of a what-if, a blame or a withdraw, and says whether they're settled: that is,
+// whether they can only mean one detail, going one way. If not, guessing.stet picks the detail.
+//
+// Settled words never run a story, which takes a list of names or a yes. They matter in two places:
+// - A settled what-if that asks for what was already so gets "In fact, …", and no read-back.
+// - A blame or a withdraw isn't read back, so it's only carried out if each act is settled.
 import ./details { Detail }
 import ./english {
   auxiliaries, clause_words, denials, has_denial, meaningful_roots, particles, pronouns, root,
 }
-import ./naming { Unclear }
+import ./guessing { Unclear }
 import ./scope { Scope }
 import ./staff { Person }
 import ./tokenizer { words_of }
@@ -16,7 +21,7 @@ pub data Wish { detail: Detail, happens: Bool? }
 pub fn changes_in(words: [Text], scope: Scope) -> List<Wish> {
   is_only_names =
     words.all(word => word is "and" | "or" | "," | "the" or Detail.from_name(word) is not none)
-  phrases = phrases_in(words, scope)
+  phrases = phrase_per_detail(words, scope)
   name_count = if is_only_names { phrases.size } else { count_leading_names(phrases) }
   has_denied_verb = phrases.any(phrase => denies_a_verb(phrase))
 
@@ -44,7 +49,7 @@ pub fn changes_in(words: [Text], scope: Scope) -> List<Wish> {
 // Reads the words after a "but not", in the same way.
 pub fn keeps_in(words: [Text], scope: Scope) -> List<Wish> {
   var wishes = List<Wish>()
-  for index, said in phrases_in(words, scope) {
+  for index, said in phrase_per_detail(words, scope) {
     phrase = if index > 0 and said is ["not", ..] { said[1..] } else { said }
     Mention { detail, is_settled } = identify(phrase, scope, phrase.size == words.size)
     real = scope.happened(detail)
@@ -66,7 +71,7 @@ pub fn acts_in(words: [Text], scope: Scope) -> List<Detail> {
 
   said = words.filter(word => word is not "either" | "pair" | "both" | "report")
   var named = Set<Detail>()
-  for phrase in phrases_in(said, scope) {
+  for phrase in phrase_per_detail(said, scope) {
     Mention { detail, is_settled } = identify(phrase, scope, phrase.size == said.size)
     if not is_settled or way_of(phrase, detail) == false {
       // Offering one that the player hasn't heard of would give it away.
@@ -83,10 +88,10 @@ pub fn acts_in(words: [Text], scope: Scope) -> List<Detail> {
 
 // Every detail that the words name, or that one of their phrases describes best, however unclear
 // the rest is. A name doesn't count if it's only a word of that description, as in "the heat lamp".
-pub fn details_in(words: [Text], scope: Scope) -> List<Detail> {
+pub fn all_mentioned_in(words: [Text], scope: Scope) -> List<Detail> {
   var found = List<Detail>()
   for part in words.split_where(word => word == "but") {
-    phrases = phrases_in(part, scope) catch Unclear(_) { continue }
+    phrases = phrase_per_detail(part, scope) catch Unclear(_) { continue }
     for phrase in phrases {
       named = phrase.filter_map(word => Detail.from_name(word))
       said = without_stray_doer(phrase, scope)
@@ -128,9 +133,9 @@ const asking_words: Set<Text> =
   meaningful_roots(words_of("banquet change different happen then will"))
 
 // A comma in a sentence also begins a phrase, if the words around it belong to different details.
-fn phrases_in(words: [Text], scope: Scope) -> List<[Text]> {
+fn phrase_per_detail(words: [Text], scope: Scope) -> List<[Text]> {
   var phrases = List<[Text]>()
-  for phrase in naming.phrases_in(words) {
+  for phrase in guessing.split_at_and_or(words) {
     pieces = phrase.split_where(word => word == ",").filter(piece => not piece.is_empty())
     is_list = pieces.size > 1
       and owners(meaningful_roots(phrase), scope).is_empty()
@@ -200,9 +205,9 @@ fn is_subject(phrase: [Text], at: Size) -> Bool {
     or (Person.from_name(phrase[at]) is not none and phrase[at + 1..] is not ["s", ..])
 }
 
-fn is_description(phrase: [Text]) -> Bool { descriptions.has(phrase.join(" ")) }
+fn is_description(phrase: [Text]) -> Bool { exact_descriptions.has(phrase.join(" ")) }
 
-const descriptions: Set<Text> = Set.of(Detail.all.flat_map(detail => {
+const exact_descriptions: Set<Text> = Set.of(Detail.all.flat_map(detail => {
   [detail.entry.yes, detail.entry.no].map(description => words_of(description).join(" "))
 }))
 
@@ -228,7 +233,7 @@ fn identify(phrase: [Text], scope: Scope, is_whole: Bool) -> Mention {
     }
   }
 
-  Mention { detail: naming.detail_in(phrase, scope, is_whole), is_settled: false }
+  Mention { detail: guessing.best_match(phrase, scope, is_whole), is_settled: false }
 }
 
 // Whether commas set another detail's name apart, as in "kirsch, the long splash".

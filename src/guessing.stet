@@ -1,4 +1,5 @@
-// Works out which detail the player means.
+// Guesses which detail some words mean, by counting keywords. That gives the subject of an ask, and
+// the detail to read back where settling.stet can't be sure. It never says which way a detail goes.
 import ./details { Detail }
 import ./english { keywords_of, too_common_to_guess_by, uninflected }
 import ./scope { Scope }
@@ -13,9 +14,9 @@ pub fn unless_only_again(words: [Text]) -> List<Text> {
 pub data Unclear { candidates: List<Detail> }
 
 // Finds the detail that the words describe best. One that the player hasn't heard of takes a
-// closer match, and is never offered as a choice, which would give it away. One stray word isn't
-// enough to go on, unless it's all that the player said.
-pub fn detail_in(words: [Text], scope: Scope, is_whole: Bool = true) -> Detail {
+// closer match, and is only offered as a choice if the words have its name, so as not to give it
+// away. One stray word isn't enough to go on, unless it's all that the player said.
+pub fn best_match(words: [Text], scope: Scope, is_whole: Bool = true) -> Detail {
   keywords = keywords_of(words)
   scores = Detail.all.map(detail => {
     score = likeness(keywords, detail)
@@ -37,14 +38,13 @@ pub fn detail_in(words: [Text], scope: Scope, is_whole: Bool = true) -> Detail {
   only
 }
 
-// Splits the words into a phrase for each detail.
-pub fn phrases_in(words: [Text]) -> List<[Text]> {
+// Commas split too, but only among bare names.
+pub fn split_at_and_or(words: [Text]) -> List<[Text]> {
   // In a sentence, a comma seldom begins another detail.
-  is_plain_list = words.all(
-    word => word is "and" | "or"
-      or too_common_to_guess_by.has(word)
-      or Detail.from_name(word) is not none
-  )
+  is_plain_list = words.all(word => {
+    word is "and" | "or" or too_common_to_guess_by.has(word) or Detail.from_name(word) is not none
+  })
+
   phrases = words
     .split_where(word => word is "and" | "or" or (is_plain_list and word == ","))
     .filter(phrase => not phrase.is_empty())
@@ -55,10 +55,10 @@ pub fn phrases_in(words: [Text]) -> List<[Text]> {
 // A detail's name counts for two, and each other word of its description for one.
 fn likeness(keywords: Set<Text>, detail: Detail) -> Int {
   name = uninflected(detail.name)
-  others = descriptions[detail.fact()].count(word => word != name and keywords.has(word))
+  others = description_keywords[detail.fact()].count(word => word != name and keywords.has(word))
   if keywords.has(name) { others + 2 } else { others }
 }
 
-const descriptions: List<Set<Text>> = Detail.all.map(detail => {
+const description_keywords: List<Set<Text>> = Detail.all.map(detail => {
   keywords_of(words_of("{detail.entry.yes} {detail.entry.no}"))
 })
