@@ -18,6 +18,25 @@ pub data Entry {
   unless: List<Detail> = [],
   yes: Text,
   no: Text,
+  quirks: Quirks = Quirks {},
+}
+
+// The player's words are read against a detail's name, `yes` and `no`. These say where that would
+// mislead, so go through them for each new detail.
+pub data Quirks {
+  // Its name is what went missing, so "there had been brandy" doesn't ask for [brandy] to happen.
+  is_named_for_a_lack: Bool = false,
+
+  // An "on", "off", "up" or "down" only means what it does in the descriptions beside this word.
+  // The cloche "on its hook" is the opposite of the cloche "on".
+  particle_partner: Text? = none,
+
+  // A word of the descriptions that asks about something else, and so leaves the way unsettled.
+  // Whether the alarm is cancelled doesn't say whether it trips.
+  beside_the_point: Text? = none,
+
+  // Words of an act's `yes` that look like a denial of it, though they're the act itself.
+  seeming_denial: Text? = none,
 }
 
 // A case's name is the word that the player calls it by.
@@ -48,6 +67,7 @@ pub table Detail | entry: Entry {
       kind: :act([:marta, :felix], "It's called being neighbourly."),
       yes: "lent the tall ladder to the florist next door",
       no: "kept the tall ladder in its cupboard",
+      quirks: Quirks { is_named_for_a_lack: true },
     }
   chirp
     | Entry {
@@ -76,6 +96,7 @@ pub table Detail | entry: Entry {
       kind: :act([:felix, :marta, :ines], "Nails leave holes."),
       yes: "stuck up the ends of the garlands with parcel tape",
       no: "used nails on the garlands instead of tape",
+      quirks: Quirks { particle_partner: "nails" },
     }
   napkin
     | Entry {
@@ -122,6 +143,7 @@ pub table Detail | entry: Entry {
       kind: :act([:odile, :marta, :benno], "It was a semi-final."),
       yes: "switched off the kitchen extractor to hear the football",
       no: "left the kitchen extractor running",
+      quirks: Quirks { is_named_for_a_lack: true },
     }
   ovens
     | Entry {
@@ -278,6 +300,7 @@ pub table Detail | entry: Entry {
       kind: :act([:ravi, :felix], "A watched urn never boils."),
       yes: "left the tea urn boiling with its lid off",
       no: "put the lid on the tea urn",
+      quirks: Quirks { particle_partner: "lid" },
     }
   delay
     | Entry {
@@ -296,6 +319,7 @@ pub table Detail | entry: Entry {
       kind: :act([:marta, :felix], "I like to keep things moving."),
       yes: "aimed the big floor fan down the dining room",
       no: "left the big floor fan unplugged",
+      quirks: Quirks { particle_partner: "room" },
     }
   amplifier
     | Entry {
@@ -324,6 +348,7 @@ pub table Detail | entry: Entry {
       kind: :act([:ines, :ravi], "Nobody looks at a watch during a polka."),
       yes: "told the band to play on without a break",
       no: "let the band take its break",
+      quirks: Quirks { seeming_denial: "without a break" },
     }
   steam
     | Entry {
@@ -342,6 +367,7 @@ pub table Detail | entry: Entry {
       kind: :circumstance,
       yes: "the only bulb in the lobby blew",
       no: "the bulb in the lobby burned on",
+      quirks: Quirks { is_named_for_a_lack: true },
     }
   curtain
     | Entry {
@@ -360,6 +386,7 @@ pub table Detail | entry: Entry {
       ways: [[:sauce], [:rounds]],
       yes: "there was too little brandy left for the dessert",
       no: "there was plenty of brandy for the dessert",
+      quirks: Quirks { is_named_for_a_lack: true },
     }
   garlands
     | Entry {
@@ -379,6 +406,7 @@ pub table Detail | entry: Entry {
       kind: :act([:ravi, :benno], "A spirit is a spirit."),
       yes: "filled the dessert's jug with overproof rum",
       no: "kept the overproof rum on its shelf",
+      quirks: Quirks { particle_partner: "shelf" },
     }
   kirsch
     | Entry {
@@ -415,6 +443,7 @@ pub table Detail | entry: Entry {
       kind: :act([:benno, :felix], "Half of a dessert is the reveal."),
       yes: "covered the dessert, jug included, with a silver cloche",
       no: "left the silver cloche on its hook",
+      quirks: Quirks { particle_partner: "hook" },
     }
   measure
     | Entry {
@@ -452,6 +481,7 @@ pub table Detail | entry: Entry {
       ways: [[:lamp, :cloche]],
       yes: "warm fumes hung about the dessert",
       no: "the dessert gave off no fumes",
+      quirks: Quirks { particle_partner: "gave" },
     }
   quarrel
     | Entry {
@@ -470,6 +500,7 @@ pub table Detail | entry: Entry {
       kind: :circumstance,
       yes: "the slim trolley lost a castor, leaving only the wide one",
       no: "the slim trolley kept every castor",
+      quirks: Quirks { is_named_for_a_lack: true },
     }
   aisle
     | Entry {
@@ -479,6 +510,7 @@ pub table Detail | entry: Entry {
       ways: [[:bass, :castor], [:table, :castor]],
       yes: "the side aisle was too narrow for the trolley",
       no: "the side aisle was clear enough for the trolley",
+      quirks: Quirks { is_named_for_a_lack: true },
     }
   shortcut
     | Entry {
@@ -536,6 +568,7 @@ pub table Detail | entry: Entry {
       ways: [[:palm, :bulb], [:coats, :bulb], [:stack, :bulb]],
       yes: "there was no finding the fire panel's cancel button",
       no: "the fire panel's cancel button was easy to find",
+      quirks: Quirks { is_named_for_a_lack: true },
     }
   din
     | Entry {
@@ -554,6 +587,7 @@ pub table Detail | entry: Entry {
       ways: [[:napkin, :curtain], [:din]],
       yes: "nobody could have heard the fire panel's buzzer",
       no: "anybody could have heard the fire panel's buzzer",
+      quirks: Quirks { is_named_for_a_lack: true },
     }
   dessert
     | Entry {
@@ -589,6 +623,7 @@ pub table Detail | entry: Entry {
       ways: [[:flame, :trolley], [:blaze]],
       yes: "the alarm tripped, leaving thirty seconds to cancel it",
       no: "the alarm never stirred",
+      quirks: Quirks { beside_the_point: "cancel" },
     }
   soaking
     | Entry {

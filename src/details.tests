@@ -18,3 +18,12 @@ test "no mishap comes from nowhere or depends on luck" {
     }
   }
 }
+
+test "a quirk's words come from its detail's descriptions" {
+  for detail in Detail.all {
+    (entry, quirks) = (detail.entry, detail.entry.quirks)
+    for quirk in [quirks.particle_partner, quirks.beside_the_point, quirks.seeming_denial] {
+      if quirk is some(words) { expect entry.yes.contains(words) or entry.no.contains(words) }
+    }
+  }
+}

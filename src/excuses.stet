@@ -1,4 +1,5 @@
 // Spots a blame or a withdraw that lets an act off, as "lamp, not cloche" does.
+import ./details { Detail }
 import ./english { denials }
 
 const exceptions: List<Str> = [
@@ -8,9 +9,13 @@ const exceptions: List<Str> = [
   "forgive", "let", "innocent", "blameless",
 ]
 
+const seeming_denials: List<Text> =
+  Detail.all.filter_map(detail => detail.entry.quirks.seeming_denial)
+
 pub fn denies_or_excepts(words: [Text]) -> Bool {
-  // Playing on "without a break" is itself an act.
-  text = " {words.join(" ")} ".replace(" without a break ", " ")
+  var text = " {words.join(" ")} "
+  for phrase in seeming_denials { text = text.replace(" {phrase} ", " ") }
+
   text.words().any(word => denials.has(word))
     or exceptions.any(exception => text.contains(" {exception} "))
 }

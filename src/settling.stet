@@ -266,16 +266,17 @@ fn way_of(phrase: [Text], detail: Detail) -> Bool? {
     return none
   }
 
-  // Whether the alarm is cancelled doesn't say whether it trips.
-  if detail is :alarm and meaningful_roots(phrase).has("cancel") and not is_description(phrase) {
+  quirks = detail.entry.quirks
+  if quirks.beside_the_point is some(word)
+      and has_root_of(phrase, word)
+      and not is_description(phrase) {
     return none
   }
 
   is_by_name = is_just_its_name(phrase, detail)
   if is_by_name and not name_means_happening(phrase, detail) { return none }
 
-  skips_particles =
-    particle_partner(detail) is some(partner) and not meaningful_roots(phrase).has(root(partner))
+  skips_particles = quirks.particle_partner is some(partner) and not has_root_of(phrase, partner)
   var ways = Set<Bool>(), is_denial_read = denial_count == 0
   for term in terms_of(phrase) {
     leaning = if is_by_name { 1 } else { leanings[detail.fact()].get(term.root) else continue }
@@ -287,6 +288,8 @@ fn way_of(phrase: [Text], detail: Detail) -> Bool? {
 
   if is_denial_read and ways.keys() is [way] { way } else { none }
 }
+
+fn has_root_of(phrase: [Text], word: Str) -> Bool { meaningful_roots(phrase).has(root(word)) }
 
 // Whether the phrase's denial may not cover the rest of its clause. A bare "instead" denies
 // nothing, and in "the window that wasn't open had been open", the denial stops at "had".
@@ -317,11 +320,7 @@ fn is_just_its_name(phrase: [Text], detail: Detail) -> Bool {
 // In "it had rained" or "no lamp", the name alone stands for the detail's happening.
 fn name_means_happening(phrase: [Text], detail: Detail) -> Bool {
   if phrase is ["no" | "not", _] { return true }
-
-  // These are named for what went missing, so "there had been brandy" doesn't ask for [brandy].
-  if detail is :ladder | :extractor | :bulb | :brandy | :castor | :aisle | :button | :buzzer {
-    return false
-  }
+  if detail.entry.quirks.is_named_for_a_lack { return false }
 
   // In "it had been in the soup", the name is only a place.
   is_clause(phrase) and not phrase.any(word => word is "at" | "by" | "from" | "in" | "into" | "to")
@@ -331,18 +330,6 @@ fn name_means_happening(phrase: [Text], detail: Detail) -> Bool {
 const vague_words: Set<Text> = meaningful_roots(
   words_of("cancel held hung laid left let made out put served stayed stopped turned used")
 )
-
-// The word that a description's "on" or "off" needs beside it, to mean what it does there. The
-// cloche "on its hook" is the opposite of the cloche "on".
-table particle_partner(detail: Detail) -> Str? {
-  :tape   => "nails"
-  :urn    => "lid"
-  :fan    => "room"
-  :rum    => "shelf"
-  :cloche => "hook"
-  :fumes  => "gave"
-  else    => none
-}
 
 // Whether the phrase says something, rather than only pointing to a thing.
 fn is_clause(phrase: [Text]) -> Bool {
