@@ -83,7 +83,7 @@ pub fn parse(line: Str, scope: Scope) -> Command? {
     ["what", ..] if rest.find("if") is some(at) => parse_what_if(rest[..at], rest[at + 1..], scope)
     ["whatif" | "suppose" | "if", ..] => parse_what_if([], rest, scope)
     ["blame" | "accuse", ..] => parse_blame(rest, scope)
-    ["withdraw", ..] => parse_withdraw(rest, scope)
+    ["withdraw", ..] => :withdraw(acts_named(rest, scope, if_excused: :excused_in_withdraw))
     [first, ..] if Person.from_name(first) is not none => parse_question(words, scope)
     else => fail Confusion.unknown_command
   }
@@ -269,13 +269,8 @@ fn parse_blame(tokens: [Text], scope: Scope) -> Command {
     result is :blame(findings) and findings.all(causes.is_in_order)
   }
 
-  words = with_names_for_jobs(without_marks(tokens))
-  if excuses.denies_or_excepts(words) { fail Confusion.excused_in_blame }
-  named = settling.acts_in(words, scope)
-  refuse_left_out(settling.bracketed_in(tokens), named)
-
-  acts = named.map(act => act.fact())
-  if not words.any(word => word is "or" | "either" | "pair") {
+  acts = acts_named(tokens, scope, if_excused: :excused_in_blame).map(act => act.fact())
+  if not tokens.any(token => token is "or" | "either" | "pair") {
     return :blame(acts.map(act => Cause.alone(act)))
   }
 
@@ -283,10 +278,13 @@ fn parse_blame(tokens: [Text], scope: Scope) -> Command {
   :blame([:either(first, second)])
 }
 
-fn parse_withdraw(tokens: [Text], scope: Scope) -> Command {
+// The acts of a blame or a withdraw, in the order of time.
+fn acts_named(tokens: [Text], scope: Scope, if_excused: Confusion) -> List<Detail> {
+  claim if succeeds { details.are_in_order(result) }
+
   words = with_names_for_jobs(without_marks(tokens))
-  if excuses.denies_or_excepts(words) { fail Confusion.excused_in_withdraw }
+  if excuses.denies_or_excepts(words) { fail if_excused }
   acts = settling.acts_in(words, scope)
   refuse_left_out(settling.bracketed_in(tokens), acts)
-  :withdraw(acts)
+  acts
 }
