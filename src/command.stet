@@ -1,15 +1,17 @@
 // Reads a line that the player typed.
+import ./but_not
 import ./causes { Cause }
 import ./details { Detail }
 import ./excuses
-import ./name_list
 import ./guessing
+import ./name_list
 import ./people { with_names_for_jobs }
 import ./scope { Scope }
+import ./sentence { Sentence, Wishes }
+import ./settling { Wish }
 import ./staff { Person }
 import ./story { WhatIf }
 import ./tokenizer { without_marks }
-import ./settling { Wish }
 
 pub type Command =
   | interview(Person)
@@ -113,17 +115,16 @@ fn parse_question(words: [Text], scope: Scope) -> Command {
 }
 
 fn subject_in(words: [Text], scope: Scope) -> Detail {
-  refuse_unheard([words], scope)
+  // A detail that's unheard is refused, even if the best match would pass over it.
+  if scope.is_limited {
+    scope.admit(
+      but_not.clauses_of(words).flat_map(clause => settling.all_mentioned_in(clause, scope))
+    )
+  }
+
   subject = guessing.best_match(words, scope)
   scope.admit([subject])
   subject
-}
-
-// This comes before any other fault in a question, and sees names that its reading would pass over.
-fn refuse_unheard(parts: [[Text]], scope: Scope, bracketed: [Detail] = []) {
-  if scope.is_limited {
-    scope.admit(parts.flat_map(part => settling.all_mentioned_in(part, scope)) + bracketed)
-  }
 }
 
 // Words are read without their brackets, so a name in them can pass for part of another detail's
@@ -148,13 +149,26 @@ fn parse_what_if(opening: [Text], tokens: [Text], scope: Scope) -> Command {
   claim if succeeds and result is :what_if(asked) | :guess(asked) { is_within(asked, scope) }
   claim if fails AlreadySo(already) { scope.has(already.detail) }
 
-  if settling.only_asks_what_happens(with_names_for_jobs(without_marks(opening)))
-      and name_list.read(tokens) is some(question) {
+  if sentence.is_plain_opening(opening) and name_list.read(tokens) is some(question) {
     refuse_if_unfit(question, scope)
     return :what_if(question)
   }
 
-  :guess(guess_from(wishes_in(opening, tokens, scope), scope))
+  // A sentence with several faults is refused for the first of these.
+  said = Sentence(opening, tokens)
+  if scope.is_limited { scope.admit(said.mentions(scope)) }
+  refuse_misplaced_buts(said)
+  wishes = said.wishes(scope)
+  refuse_left_out(said.bracketed_changes, details_of(wishes.changes))
+  refuse_left_out(said.bracketed_keeps, details_of(wishes.keeps))
+  :guess(guess_from(wishes, scope))
+}
+
+fn refuse_misplaced_buts(said: Sentence) {
+  if said.has_stray_but() { fail Confusion.stray_but }
+
+  // In "rum but not splash and door but not fan", nothing says which side the door is on.
+  if said.count_but_nots() > 1 { fail Confusion.second_but_not }
 }
 
 fn refuse_if_unfit(question: WhatIf, scope: Scope) {
@@ -164,42 +178,6 @@ fn refuse_if_unfit(question: WhatIf, scope: Scope) {
 
   scope.admit(question.flipped + question.kept)
   if question.kept.any(detail => question.flipped.has(detail)) { fail Confusion.flipped_and_kept }
-}
-
-// What a what-if in the player's own words seems to ask.
-data Wishes { changes: List<Wish>, keeps: List<Wish> }
-
-fn Wishes.are_settled(self) -> Bool {
-  @changes.all(wish => wish.happens is not none) and @keeps.all(wish => wish.happens is not none)
-}
-
-fn wishes_in(opening: [Text], tokens: [Text], scope: Scope) -> Wishes {
-  (lead_in, words) =
-    (with_names_for_jobs(without_marks(opening)), with_names_for_jobs(without_marks(tokens)))
-  but_at = tokens.find("but") else tokens.size
-  to_change = settling.bracketed_in(opening + tokens[..but_at])
-  to_keep = settling.bracketed_in(tokens[but_at..])
-  refuse_unheard([lead_in, words], scope, to_change + to_keep)
-
-  parts = words.split_where(word => word == "but")
-  if parts[1..].any(part => part is not ["not", ..]) { fail Confusion.stray_but }
-
-  // In "rum but not splash and door but not fan", nothing says which side the door is on.
-  if count_but_nots(lead_in) + count_but_nots(words) > 1 { fail Confusion.second_but_not }
-
-  var changes = settling.changes_in(parts[0], scope)
-  if not settling.only_asks_what_happens(lead_in) {
-    for edit change in changes { change.happens = none }
-  }
-
-  keeps = parts[1..].flat_map(part => settling.keeps_in(part[1..], scope))
-  refuse_left_out(to_change, details_of(changes))
-  refuse_left_out(to_keep, details_of(keeps))
-  Wishes { changes, keeps }
-}
-
-fn count_but_nots(words: [Text]) -> Int {
-  words.split_where(word => word == "but")[1..].count(part => part is ["not", ..])
 }
 
 // The question to read back.
@@ -212,7 +190,8 @@ fn guess_from(wishes: Wishes, scope: Scope) -> WhatIf {
   claim succeeds
     == (changes.all(wish => scope.has(wish.detail))
       and keeps.all(wish => scope.has(wish.detail) and not is_about(changes, wish.detail))
-      and (changes.any(wish => wish.happens is none)
+      and (not wishes.has_plain_opening
+        or changes.any(wish => wish.happens is none)
         or keeps.any(wish => wish.happens is none)
         or changes.all(wish => wish.happens == some(not scope.happened(wish.detail)))))
 
@@ -226,9 +205,10 @@ fn guess_from(wishes: Wishes, scope: Scope) -> WhatIf {
 
   // "In fact, …" is only said of a detail that was asked to go the way that it really went.
   claim if fails AlreadySo(already) {
-    changes.any(
-      wish => wish.detail == already.detail and wish.happens == scope.happened(wish.detail)
-    )
+    wishes.has_plain_opening
+      and changes.any(
+        wish => wish.detail == already.detail and wish.happens == scope.happened(wish.detail)
+      )
   }
 
   claim if succeeds { is_within(result, scope) }

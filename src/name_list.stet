@@ -1,5 +1,6 @@
 // Reads a what-if that's only a list of names. No other kind is run without a read-back, so nothing
 // here matches descriptions, or looks at the evening.
+import ./but_not
 import ./details { Detail }
 import ./story { WhatIf }
 import ./tokenizer
@@ -14,17 +15,19 @@ pub fn read(tokens: [Text]) -> WhatIf? {
     }
   }
 
-  but_at = tokens.find("but") else tokens.size
-  (changes, keeps) = (tokens[..but_at], tokens[but_at..])
-  is_list = if keeps.is_empty() {
-    are_joined_names(without_closing_marks(changes))
-  } else {
-    keeps is ["but", "not", ..]
-      and are_joined_names(changes)
-      and are_joined_names(without_closing_marks(keeps[2..]))
+  match but_not.clauses_of(tokens) {
+    [changes] if are_joined_names(without_closing_marks(changes)) => WhatIf {
+      flipped: named_in(changes),
+    }
+    [changes, keeps]
+      if but_not.is_keeping(keeps)
+        and are_joined_names(changes)
+        and are_joined_names(without_closing_marks(keeps[1..])) => WhatIf {
+          flipped: named_in(changes),
+          kept: named_in(keeps),
+        }
+    else => none
   }
-
-  if is_list { WhatIf { flipped: named_in(changes), kept: named_in(keeps) } } else { none }
 }
 
 // In the order of time.

@@ -86,23 +86,21 @@ pub fn acts_in(words: [Text], scope: Scope) -> List<Detail> {
   Detail.all.filter(detail => named.has(detail))
 }
 
-// Every detail that the words name, or that one of their phrases describes best, however unclear
+// Every detail that the clause names, or that one of its phrases describes best, however unclear
 // the rest is. A name doesn't count if it's only a word of that description, as in "the heat lamp".
-pub fn all_mentioned_in(words: [Text], scope: Scope) -> List<Detail> {
+pub fn all_mentioned_in(clause: [Text], scope: Scope) -> List<Detail> {
+  phrases = phrase_per_detail(clause, scope) catch Unclear(_) { return [] }
   var found = List<Detail>()
-  for part in words.split_where(word => word == "but") {
-    phrases = phrase_per_detail(part, scope) catch Unclear(_) { continue }
-    for phrase in phrases {
-      named = phrase.filter_map(word => Detail.from_name(word))
-      said = without_stray_doer(phrase, scope)
-      mention = identify(said, scope, phrase.size == part.size) catch Unclear(_) {
-        found.extend(named)
-        continue
-      }
-
-      found.push(mention.detail)
-      found.extend(named.filter(other => not leanings[mention.detail.fact()].has(root(other.name))))
+  for phrase in phrases {
+    named = phrase.filter_map(word => Detail.from_name(word))
+    said = without_stray_doer(phrase, scope)
+    mention = identify(said, scope, phrase.size == clause.size) catch Unclear(_) {
+      found.extend(named)
+      continue
     }
+
+    found.push(mention.detail)
+    found.extend(named.filter(other => not leanings[mention.detail.fact()].has(root(other.name))))
   }
 
   found
@@ -122,15 +120,6 @@ fn without_stray_doer(phrase: [Text], scope: Scope) -> List<Text> {
     and owners(meaningful_roots(rest), scope).size == 1
   if is_stray { rest } else { phrase }
 }
-
-// Whether the words between "what" and "if" suppose nothing themselves, as in "would have
-// happened".
-pub fn only_asks_what_happens(words: [Text]) -> Bool {
-  not has_denial(words) and asking_words.has_all(meaningful_roots(words))
-}
-
-const asking_words: Set<Text> =
-  meaningful_roots(words_of("banquet change different happen then will"))
 
 // A comma in a sentence also begins a phrase, if the words around it belong to different details.
 fn phrase_per_detail(words: [Text], scope: Scope) -> List<[Text]> {

@@ -1,12 +1,26 @@
 // What the words of a what-if settle: which details, and which way.
-import ./command { AlreadySo, parse, settled }
+import ./command { AlreadySo, parse }
 import ./evening { Evening }
 import ./helpers { all_acts, full_scope, parsed }
 import ./prose
+import ./sentence { Sentence }
 import ./story { WhatIf }
 
 // No two names have the same root.
 expect names.size == Detail.all.size
+
+// The what-if that the words settle, if they do. Only those can get "In fact, …".
+fn settled(question: Str, evening: Evening, known: [Detail] = Detail.all) -> WhatIf? {
+  scope = Scope(evening, Set.of(known))
+  match parse("what if {question}", scope) {
+    some(:what_if(asked)) => asked
+    some(:guess(asked)) => {
+      wishes = Sentence([], tokenizer.tokens_of(question)).wishes(scope)
+      if wishes.are_settled() { asked } else { none }
+    }
+    else => none
+  }
+}
 
 fn settled_changes(question: Str, evening: Evening) -> List<Detail> {
   asked = settled(question, evening) catch _ { return [] }
