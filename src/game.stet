@@ -5,9 +5,11 @@ import ./countdown { Countdown, Minutes }
 import ./denouement
 import ./details { Detail }
 import ./evening { Evening, is_real_act }
-import ./interview
 import ./guessing { Unclear }
-import ./prose { headed, paragraph, sections }
+import ./help
+import ./interview
+import ./notebook { Trial }
+import ./prose { headed, paragraph }
 import ./report { Report }
 import ./scope { Scope, Unheard }
 import ./staff { Person }
@@ -55,9 +57,6 @@ spec fn can_blame(evening: Evening, known: Set<Detail>, act: Size) -> Bool {
   is_real_act(evening.world, act) and known.has(Detail.all[act])
 }
 
-// A what-if that the player has asked, and how it ended.
-pub data Trial { question: WhatIf, is_soaked: Bool, understudies: List<Detail> }
-
 pub fn Game.new(take evening: Evening) -> Game {
   Game { evening, known: Set.of(Detail.all.filter(detail => detail.is_public())) }
 }
@@ -69,60 +68,8 @@ pub fn Game.against_the_clock(take evening: Evening) -> Game {
 }
 
 pub fn Game.introduction(self) -> List<Text> {
-  opening = """
-    You manage the Golden Quince. At half past nine the flaming dessert [dessert] came in, and two
-    minutes later the sprinklers opened over eighty guests [soaking]. Everyone blames someone else.
-    The owner wants a report by morning. Luckily, you have read a great many detective novels.
-    """
-
-  sections([
-    ["WHO SOAKED THE BANQUET - evening {@evening.number}"],
-    paragraph(opening),
-    staff_list(),
-    @help(),
-  ])
+  help.introduction(@evening.number, is_timed: @countdown is not none)
 }
-
-fn Game.help(self) -> List<Text> {
-  about_the_clock = if @countdown is none { clock_offer } else { clock_rules }
-  sections([help_text.lines().map(line => "{line}"), paragraph(about_the_clock)])
-}
-
-const help_text = """
-  ask Marta                   hear what Marta has to say
-  ask Marta about soaking     ask what lay behind a detail
-  what if rum                 rerun the evening with that detail the other way
-  what if door and fan        change two details, or more
-  what if rum but not splash  change one, and keep another as it really was
-  yes, no                     hear a what-if that was read back, or drop it
-  blame rum                   report an act that the soaking needed
-  blame door or fan           report a pair where either would have been enough
-  withdraw rum                take an act out of your report
-  report, submit              read your report, or hand it in and end the game
-  leads                       list the questions that are still worth asking
-  notes, hint, staff, help, give up, quit
-
-  Name a detail by its word in [brackets], or describe it. A what-if runs at
-  once only if it's a list of names, joined by "and", "or" or commas, with one
-  "but not" before any that you keep. One in other words is read back first, and
-  "yes" tells its story. Every name in brackets has to count. A blame or a
-  withdraw has to settle each act, and can't deny or except one.
-
-  Staff never lie, but they leave things out, and not all that they saw
-  mattered. There are several causes, and at least one is a pair. Judge what
-  happened: an act still counts if somebody else would have stepped in and done
-  the same harm.
-  """
-
-const clock_offer = "For a game in which each question takes time, start it with --clock."
-
-const clock_rules = """
-  You're against the clock, from 10:00 pm until 6:00 am, and "time" shows what's left. An ask takes 5
-  minutes, even if it's a repeat or they know nothing. A hint or "leads" takes 10. So does a what-if
-  story, however many details it names, but one that's already in your notes is retold free. All else
-  is free, and still works once time has run out. An ask or a what-if, with its "but not", may name
-  only details that are in your notes.
-  """
 
 pub fn Game.respond(edit self, line: Str) -> List<Text> {
   // Nothing that the player types alters the real evening.
@@ -304,10 +251,10 @@ fn Game.obey(edit self, order: Command, offered: WhatIf?) -> List<Text> {
     :give_up => @conclude()
     :hint => paragraph(@hint())
     :leads => @leads()
-    :notes => @notes()
+    :notes => notebook.show(@evening, @known, @trials)
     :time => paragraph(@countdown?.time_line() else Confusion.unknown_command.advice)
-    :staff => staff_list()
-    :help => @help()
+    :staff => help.staff_list()
+    :help => help.how_to_play(is_timed: @countdown is not none)
     :quit => {
       @is_over = true
       @farewell()
@@ -364,7 +311,7 @@ fn Game.read_back(edit self, question: WhatIf) -> List<Text> {
   })
 
   paragraph(
-    "Do you mean: what if {changes.join(" and ")}{but_not(question.kept)}? Type \"yes\" to hear it."
+    "Do you mean: what if {changes.join(" and ")}{prose.but_not(question.kept)}? Type \"yes\" to hear it."
   )
 }
 
@@ -373,23 +320,6 @@ pub const nothing_waiting = "There's no question waiting for a yes or a no."
 pub const guess_dropped = """
   Then name each detail by its word in brackets, as in "what if rum". "notes" lists yours.
   """
-
-fn but_not(kept: [Detail]) -> Text {
-  if kept.is_empty() { "" } else { " but not {prose.tags(kept, " or ")}" }
-}
-
-fn Trial.summary(self) -> List<Text> {
-  named = prose.tags(@question.flipped, " and ") + but_not(@question.kept)
-  ending = if not @is_soaked {
-    "dry"
-  } else if @understudies.is_empty() {
-    "still soaked"
-  } else {
-    "still soaked. Understudy: {prose.tags(@understudies, " and ")}"
-  }
-
-  paragraph("Changing {named}: {ending}.", "=> ")
-}
 
 fn Game.blame(edit self, findings: [Cause]) -> List<Text> {
   proved require findings.all(causes.is_in_order)
@@ -480,25 +410,6 @@ fn Game.leads(self) -> List<Text> {
   headed("Worth asking:", leads.map(lead => "  ask {lead.person.title} about {lead.subject.name}"))
 }
 
-fn Game.notes(self) -> List<Text> {
-  sections([
-    headed("What went on (a star marks somebody's act):", @notes_where(true)),
-    headed("What didn't go wrong in the real evening:", @notes_where(false)),
-    headed("What if:", @trials.flat_map(trial => trial.summary())),
-  ])
-}
-
-fn Game.notes_where(self, happened: Bool) -> List<Text> {
-  Detail.all
-    .filter(detail => @known.has(detail) and @evening.happened(detail) == happened)
-    .flat_map(detail => @note(detail))
-}
-
-fn Game.note(self, detail: Detail) -> List<Text> {
-  label = "{detail.entry.time} {if detail.is_act() { "*" } else { " " }} {prose.tag(detail)}"
-  paragraph(prose.clause(@evening, detail, @evening.happened(detail)), label.pad_end(22))
-}
-
 fn Game.set_straight(edit self, detail: Detail) -> List<Text> {
   @known.add(detail)
   paragraph(
@@ -512,8 +423,4 @@ fn Game.ask_which(self, candidates: [Detail]) -> List<Text> {
   }
 
   paragraph("Do you mean {prose.tags(candidates, " or ")}? Ask again with the word in brackets.")
-}
-
-fn staff_list() -> List<Text> {
-  paragraph("On duty: {Person.all.map(person => "{person.title} the {person.job}").join(", ")}.")
 }

@@ -1,6 +1,4 @@
 // The notes, and the summary that each story leaves in them.
-import ./details { Detail }
-import ./evening { Evening }
 import ./game { Game }
 import ./helpers { say, well_informed }
 

@@ -22,6 +22,11 @@ pub fn tag(detail: Detail) -> Text { "[{detail.name}]" }
 
 pub fn tags(details: [Detail], separator: Str) -> Text { details.map(tag).join(separator) }
 
+// The end of a what-if, which names the details that it keeps.
+pub fn but_not(kept: [Detail]) -> Text {
+  if kept.is_empty() { "" } else { " but not {tags(kept, " or ")}" }
+}
+
 // Takes phrases in turn, so that the wording varies but a question always gets the same answer.
 pub fn vary(phrases: [Str], turn: Size) -> Text {
   require not phrases.is_empty()
