@@ -2,9 +2,10 @@
 import ./command { Confusion, parse }
 import ./details { Detail }
 import ./evening { Evening }
-import ./game { Game, nothing_waiting }
-import ./helpers { fresh_reply, full_scope, parsed, say }
+import ./game { Game }
 import ./guessing { Unclear }
+import ./helpers { fresh_reply, full_scope, parsed, say }
+import ./replies { nothing_waiting }
 import ./story { WhatIf }
 
 test "a but not needs different details on its two sides" {

@@ -1,4 +1,5 @@
-// One investigation: takes each line that the player types, and returns the lines to print.
+// The rules of one investigation: what each line that the player types changes, costs and is
+// answered with. The words of those answers all come from other modules.
 import ./causes { Cause }
 import ./command { AlreadySo, Command, Confusion }
 import ./countdown { Countdown, Minutes }
@@ -9,7 +10,8 @@ import ./guessing { Unclear }
 import ./help
 import ./interview
 import ./notebook { Trial }
-import ./prose { headed, paragraph }
+import ./prose { paragraph }
+import ./replies
 import ./report { Report }
 import ./scope { Scope, Unheard }
 import ./staff { Person }
@@ -164,7 +166,7 @@ pub fn Game.respond(edit self, line: Str) -> List<Text> {
   claim before Game.ask(_, _, subject) { old @countdown is none or (old @known).has(subject) }
   claim before Game.what_if(_, asked) { old @countdown is none or names_only(asked, old @known) }
   claim before Game.read_back(_, guess) { old @countdown is none or names_only(guess, old @known) }
-  claim before Game.ask_which(_, choices) {
+  claim before replies.ask_which(choices) {
     old @countdown is none or choices.all(choice => (old @known).has(choice))
   }
 
@@ -176,8 +178,8 @@ pub fn Game.respond(edit self, line: Str) -> List<Text> {
     return match e {
       Confusion(confusion) => paragraph(confusion.advice)
       AlreadySo(already) => @set_straight(already.detail)
-      Unclear(unclear) => @ask_which(unclear.candidates.filter(detail => scope.has(detail)))
-      Unheard(unheard) => paragraph(heard_nothing(unheard.detail))
+      Unclear(unclear) => replies.ask_which(unclear.candidates.filter(detail => scope.has(detail)))
+      Unheard(unheard) => paragraph(replies.heard_nothing(unheard.detail))
     }
   }
 
@@ -195,9 +197,7 @@ spec fn has_same_notes(game: Game, before: Game) -> Bool {
     and every detail: Detail { game.known.has(detail) == before.known.has(detail) }
 }
 
-pub fn Game.farewell(self) -> List<Text> {
-  paragraph("You leave the mystery of evening {@evening.number} for another day.")
-}
+pub fn Game.farewell(self) -> List<Text> { replies.farewell(@evening.number) }
 
 // Against the clock, an answer is paid for before it's given.
 fn Game.obey_in_time(edit self, order: Command, offered: WhatIf?) -> List<Text> {
@@ -207,9 +207,8 @@ fn Game.obey_in_time(edit self, order: Command, offered: WhatIf?) -> List<Text> 
   price = @price_of(order, offered)
   var closing = List<Text>()
   if price > 0 and edit @countdown is some(countdown) {
-    if not countdown.spend(price) { return ["There isn't time for that.", countdown.time_line()] }
-    if countdown.minutes_left == 0 { closing.push("The owner is at the door.") }
-    closing.push(countdown.time_line())
+    if not countdown.spend(price) { return replies.no_time(countdown) }
+    closing = replies.time_taken(countdown)
   }
 
   @obey(order, offered) + closing
@@ -239,8 +238,12 @@ fn Game.obey(edit self, order: Command, offered: WhatIf?) -> List<Text> {
     :ask(person, subject) => @ask(person, subject)
     :what_if(question) => @what_if(question)
     :guess(question) => @read_back(question)
-    :yes => if offered is some(question) { @what_if(question) } else { paragraph(nothing_waiting) }
-    :no => paragraph(if offered is none { nothing_waiting } else { guess_dropped })
+    :yes => if offered is some(question) {
+      @what_if(question)
+    } else {
+      paragraph(replies.nothing_waiting)
+    }
+    :no => paragraph(if offered is none { replies.nothing_waiting } else { replies.guess_dropped })
     :blame(findings) => @blame(findings)
     :withdraw(acts) => {
       @report.withdraw(acts.map(act => act.fact()))
@@ -306,20 +309,8 @@ fn Game.read_back(edit self, question: WhatIf) -> List<Text> {
   claim identical(self, Game { ..old self, offered: question })
 
   @offered = question
-  changes = question.flipped.map(detail => {
-    "{prose.clause(@evening, detail, not @evening.happened(detail))} {prose.tag(detail)}"
-  })
-
-  paragraph(
-    "Do you mean: what if {changes.join(" and ")}{prose.but_not(question.kept)}? Type \"yes\" to hear it."
-  )
+  replies.read_back(@evening, question)
 }
-
-pub const nothing_waiting = "There's no question waiting for a yes or a no."
-
-pub const guess_dropped = """
-  Then name each detail by its word in brackets, as in "what if rum". "notes" lists yours.
-  """
 
 fn Game.blame(edit self, findings: [Cause]) -> List<Text> {
   proved require findings.all(causes.is_in_order)
@@ -353,32 +344,22 @@ fn Game.objection_to_blaming(self, detail: Detail) -> Text? {
   claim (result is none) == can_blame(@evening, @known, detail.fact())
 
   if not @known.has(detail) {
-    heard_nothing(detail)
+    replies.heard_nothing(detail)
   } else if not detail.is_act() {
-    "You can only blame somebody's act, and {prose.tag(detail)} isn't one."
+    replies.not_an_act(detail)
   } else if not @evening.happened(detail) {
-    "That never happened: {prose.tagged(@evening, detail)}."
+    replies.never_happened(@evening, detail)
   } else {
     none
   }
 }
 
-fn heard_nothing(detail: Detail) -> Text { "You've heard nothing about {prose.tag(detail)} yet." }
-
-fn Game.read_report(self) -> List<Text> {
-  if @report.findings.is_empty() {
-    return paragraph("Your report is empty. Add to it with \"blame\", or \"give up\".")
-  }
-
-  findings =
-    @report.findings.flat_map(finding => paragraph(denouement.describe(@evening, finding), "  - "))
-  headed("Your report so far blames the soaking on this:", findings)
-}
+fn Game.read_report(self) -> List<Text> { replies.report(@evening, @report.findings) }
 
 fn Game.conclude(edit self) -> List<Text> {
   @is_over = true
   var lines = denouement.tell(@evening, verdict.weigh(@evening, @report))
-  if @countdown is some(countdown) { lines.push("Finished at {countdown.time_of_day()}.") }
+  if @countdown is some(countdown) { lines.push(replies.finished(countdown)) }
   lines
 }
 
@@ -387,40 +368,22 @@ fn Game.hint(self) -> Text {
   known = Detail.all.filter(detail => @known.has(detail))
   for subject in known.reversed() {
     if testimony.best_to_ask(@evening, subject, @known) is some(person) {
-      return "There's more to hear. Try: ask {person.title} about {subject.name}"
+      return replies.hint_to_ask(person, subject)
     }
   }
 
   for act in known.filter(detail => detail.is_act() and @evening.happened(detail)) {
     if not @trials.any(trial => trial.question.flipped == [act]) {
-      return "You've heard it all, so find out what mattered. Try: what if {act.name}"
+      return replies.hint_to_undo(act)
     }
   }
 
-  """
-    Where undoing an act left the banquet dry, blame it. Where the story went on "even so" or "and
-    yet", another mistake may have been enough too, so try changing two acts at once. Where an
-    understudy stepped in, keep it out with "but not", since it never really happened.
-    """
+  replies.hint_to_judge
 }
 
-fn Game.leads(self) -> List<Text> {
-  leads = testimony.leads(@evening, @known)
-  if leads.is_empty() { return ["You have no leads left."] }
-  headed("Worth asking:", leads.map(lead => "  ask {lead.person.title} about {lead.subject.name}"))
-}
+fn Game.leads(self) -> List<Text> { replies.leads(testimony.leads(@evening, @known)) }
 
 fn Game.set_straight(edit self, detail: Detail) -> List<Text> {
   @known.add(detail)
-  paragraph(
-    "In fact, {prose.tagged(@evening, detail)}. To suppose otherwise, ask: what if {detail.name}"
-  )
-}
-
-fn Game.ask_which(self, candidates: [Detail]) -> List<Text> {
-  if candidates.is_empty() {
-    return paragraph("Which detail? Name it by its word in brackets. \"notes\" lists yours.")
-  }
-
-  paragraph("Do you mean {prose.tags(candidates, " or ")}? Ask again with the word in brackets.")
+  replies.in_fact(@evening, detail)
 }

@@ -2,9 +2,10 @@
 import ./command { Command, parse }
 import ./details { Detail }
 import ./evening { Evening }
-import ./game { Game, guess_dropped, nothing_waiting }
+import ./game { Game }
 import ./helpers { fresh_reply, full_scope, say, timed }
 import ./prose
+import ./replies { guess_dropped, nothing_waiting }
 import ./story { WhatIf }
 
 const watered = "what if the wine had been watered?"
