@@ -23,14 +23,14 @@
 ## Other rules
 
 ### The evening
-- A real cause is an act of the staff, or a pair of acts, whose undoing keeps the banquet dry while all
-  that didn't happen still doesn't. Weather, breakages and lighting the dessert are nobody's fault.
 - An act counts even if an earlier mistake provoked it, and so does that mistake.
 - Luck is settled with the evening, so a what-if always ends the same way. Someone who was never
   inclined to an act doesn't do it when provoked.
 
 ### Words in any line
 - "&" and "+" are read as "and", "/" as "or", and ";" as a comma. Any run of spaces or tabs is one space.
+- `whatif`, `notebook`, `accuse`, `submit report` and `exit` stand for `what if`, `notes`, `blame`,
+  `submit` and `quit`.
 - A job stands for its person's name anywhere in a line, as in `ask Marta about the bartender` and
   `blame the pastry chef's lamp`. "Chef" or "waiter" alone is nobody.
 - Words that fit a detail only loosely, or fit several, get a question back.
@@ -54,6 +54,7 @@
 - Staff own up to an act of their own when it's named.
 
 ### What-ifs
+- Without the clock, a what-if may name any detail, even one that I haven't heard of.
 - A list of names may follow `suppose`, `if` or `what would have happened if`, and end with any marks,
   such as "?". It's read back if a name has another ending, if any other mark comes before a name, or
   if "and" or "or" joins nothing.
@@ -92,6 +93,4 @@
 ### The report and the end
 - Blaming an act again replaces its earlier finding.
 - Questions, hints and `leads` cost no points, and without the clock they're unlimited.
-- `give up` weighs the report as it stands, even if it's empty. Against the clock, it too ends with
-  "Finished at …".
-- `quit`, or the end of input, ends the game without the answer or the time. Nothing is saved.
+- The end of input is the same as `quit`. Neither gives the time, and nothing is saved.

@@ -1,6 +1,7 @@
 import ./helpers { all_acts, real_acts }
 
-// A slow model of the rule in NOTES.md, which reads the table of details and nothing else.
+// A slow model of the rule for a cause in README.md, which reads the table of details and nothing
+// else.
 fn is_soaked_with_no_understudy(evening: Evening, undone: [Detail]) -> Bool {
   var left = Set<Detail>()
   for detail in Detail.all {
