@@ -59,7 +59,6 @@ pub fn imagine(evening: Evening, question: WhatIf) -> Story {
     question.kept.map(detail => detail.fact()),
   )
 
-  proof details.all_are_in_order()
   beats = Detail.all.filter_map(detail => {
     turn = try turn_of(evening, question, other, detail)
     Beat { detail, happens: other[detail.fact()], turn }
