@@ -1,4 +1,4 @@
-// Cuts a line at "but". No other code looks for that word.
+// Cuts a line into clauses at each "but", for every reading of it that needs them.
 
 // What comes before the first "but", and then what follows each one.
 pub fn clauses_of(tokens: [Text]) -> List<[Text]> {

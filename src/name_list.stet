@@ -15,19 +15,16 @@ pub fn read(tokens: [Text]) -> WhatIf? {
     }
   }
 
-  match but_not.clauses_of(tokens) {
-    [changes] if are_joined_names(without_closing_marks(changes)) => WhatIf {
-      flipped: named_in(changes),
-    }
-    [changes, keeps]
-      if but_not.is_keeping(keeps)
-        and are_joined_names(changes)
-        and are_joined_names(without_closing_marks(keeps[1..])) => WhatIf {
-          flipped: named_in(changes),
-          kept: named_in(keeps),
-        }
-    else => none
+  clauses = but_not.clauses_of(tokens)
+  if clauses is [changes] and are_joined_names(without_closing_marks(changes)) {
+    return WhatIf { flipped: named_in(changes) }
   }
+
+  [changes, keeps] = clauses else return none
+  is_list = but_not.is_keeping(keeps)
+    and are_joined_names(changes)
+    and are_joined_names(without_closing_marks(keeps[1..]))
+  if is_list { WhatIf { flipped: named_in(changes), kept: named_in(keeps) } } else { none }
 }
 
 // In the order of time.
